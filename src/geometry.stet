@@ -1,0 +1,31 @@
+// Points and boxes, in whole numbers, so that lengths add up exactly and "which side of the lace is
+// this corner on?" always has one answer. x grows to the right, and y grows downward.
+
+// The number of units in one pixel, which is a column wide and half a row tall.
+pub const pixel = 10_000
+
+// A place, or the offset from one place to another.
+pub data Point { x: Int, y: Int }
+
+// The point that's this many pixels from the room's top left corner.
+pub fn point(x: Int, y: Int) -> Point { Point { x: x * pixel, y: y * pixel } }
+
+pub fn Point.plus(self, other: Point) -> Point { Point { x: @x + other.x, y: @y + other.y } }
+pub fn Point.minus(self, other: Point) -> Point { Point { x: @x - other.x, y: @y - other.y } }
+pub fn Point.dot(self, other: Point) -> Int { @x * other.x + @y * other.y }
+
+// This is positive if `other` is clockwise from this direction, as it's seen on the screen.
+pub fn Point.cross(self, other: Point) -> Int { @x * other.y - @y * other.x }
+
+pub fn Point.scaled(self, numerator: Int, denominator: Int) -> Point {
+  require denominator > 0
+
+  Point { x: @x * numerator / denominator, y: @y * numerator / denominator }
+}
+
+// Rounded down.
+pub fn Point.length(self) -> Size { @dot(self).isqrt() }
+pub fn Point.distance(self, other: Point) -> Size { @minus(other).length() }
+
+expect point(1, 1).distance(point(4, 5)) == 5 * pixel
+expect point(1, 0).cross(point(0, 1)) > 0

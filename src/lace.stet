@@ -1,0 +1,105 @@
+// The one lace, which slides through the shoe's eyelets. This module only keeps the accounts, and
+// is the only one that can change them.
+import ./geometry { Point, pixel }
+
+pub const lace_length = 56 * pixel
+
+pub type Length = Int where 0 <= it <= lace_length
+pub type Side = left | right
+pub type Turn = clockwise | counterclockwise
+
+pub fn Side.other(self) -> Side {
+  if self is :left { :right } else { :left }
+}
+
+// A bend in the lace. `length` is the lace that's tied up between `at` and the bend or hook before
+// it, and `heading` is the direction in which that stretch runs.
+pub data Wrap { at: Point, heading: Point, turn: Turn, length: Length }
+
+// `free` is the part between the shoe and the newest wrap, or the tip if there are no wraps.
+pub data End { free: Length, hook: Point? = none, wraps: List<Wrap> = [] }
+
+pub type Lace { pub readonly left: End, pub readonly right: End }
+  // The two free ends and the wrapped parts always add up to the same length.
+  claim @left.free
+      + @left.wraps.sum(wrap => wrap.length)
+      + @right.free
+      + @right.wraps.sum(wrap => wrap.length)
+    == lace_length
+
+  // Wraps are only ever added or removed at the newest end of the list.
+  claim every method {
+    is_stack_change(old @left.wraps, @left.wraps)
+      and is_stack_change(old @right.wraps, @right.wraps)
+  }
+
+spec fn is_stack_change(before: [Wrap], after: [Wrap]) -> Bool {
+  every i in 0..min(before.size, after.size) { before[i] == after[i] }
+}
+
+pub fn Lace.new() -> Lace {
+  Lace { left: End { free: lace_length / 2 }, right: End { free: lace_length / 2 } }
+}
+
+pub fn Lace.end(self, side: Side) -> read End {
+  if side is :left { @left } else { @right }
+}
+
+// The point that the shoe swings around, or none if this end is loose.
+pub fn End.pivot(self) -> Point? { @wraps.last()?.at else @hook }
+
+// Slides lace through the eyelets, so that `side` gets longer.
+pub fn Lace.pay_out(edit self, side: Side, amount: Length) {
+  require amount <= @end(side.other()).free
+  claim @end(side) == End { ..old @end(side), free: (old @end(side)).free + amount }
+  claim @end(side.other())
+    == End { ..old @end(side.other()), free: (old @end(side.other())).free - amount }
+
+  change = if side is :left { amount } else { -amount }
+  @left.free += change
+  @right.free -= change
+}
+
+pub fn Lace.attach(edit self, side: Side, hook: Point) {
+  require @end(side).hook is none
+  claim @end(side) == End { ..old @end(side), hook }
+  claim @end(side.other()) == old @end(side.other())
+
+  edit end = if side is :left { @left } else { @right }
+  end.hook = hook
+}
+
+// A wrap shortens the free part, which is what tightens the swing.
+pub fn Lace.wrap(edit self, side: Side, wrap: Wrap) {
+  require wrap.length <= @end(side).free
+  claim @end(side).wraps == (old @end(side)).wraps + [wrap]
+  claim @end(side).free == (old @end(side)).free - wrap.length
+  claim @end(side.other()) == old @end(side.other())
+
+  edit end = if side is :left { @left } else { @right }
+  end.free -= wrap.length
+  end.wraps.push(wrap)
+}
+
+// Undoes the newest wrap, and returns it.
+pub fn Lace.unwrap(edit self, side: Side) -> Wrap {
+  require not @end(side).wraps.is_empty()
+  claim @end(side).wraps + [result] == (old @end(side)).wraps
+  claim @end(side).free == (old @end(side)).free + result.length
+  claim @end(side.other()) == old @end(side.other())
+
+  edit end = if side is :left { @left } else { @right }
+  wrap = end.wraps.pop() else panic("there's a wrap")
+  end.free += wrap.length
+  wrap
+}
+
+pub fn Lace.let_go(edit self, side: Side) {
+  claim @end(side).hook is none and @end(side).wraps.is_empty()
+  claim @end(side.other()) == old @end(side.other())
+
+  while not @end(side).wraps.is_empty() { _ = @unwrap(side) }
+
+  edit end = if side is :left { @left } else { @right }
+  end.hook = none
+}

@@ -29,3 +29,35 @@ pub fn Point.distance(self, other: Point) -> Size { @minus(other).length() }
 
 expect point(1, 1).distance(point(4, 5)) == 5 * pixel
 expect point(1, 0).cross(point(0, 1)) > 0
+
+pub data Rect { left: Int, top: Int, right: Int, bottom: Int }
+
+// The box with these edges, in pixels.
+pub fn rect(left: Int, top: Int, right: Int, bottom: Int) -> Rect {
+  Rect { left: left * pixel, top: top * pixel, right: right * pixel, bottom: bottom * pixel }
+}
+
+pub fn Rect.corners(self) -> [Point; 4] {
+  [
+    Point { x: @left, y: @top },
+    Point { x: @right, y: @top },
+    Point { x: @right, y: @bottom },
+    Point { x: @left, y: @bottom },
+  ]
+}
+
+// Whether the straight line between two points touches this box, even just at its edge.
+pub fn Rect.blocks(self, from: Point, to: Point) -> Bool {
+  if max(from.x, to.x) < @left or min(from.x, to.x) > @right { return false }
+  if max(from.y, to.y) < @top or min(from.y, to.y) > @bottom { return false }
+
+  line = to.minus(from)
+  corners = @corners()
+  corners.any(corner => line.cross(corner.minus(from)) >= 0)
+    and corners.any(corner => line.cross(corner.minus(from)) <= 0)
+}
+
+expect rect(2, 2, 4, 4).blocks(point(0, 3), point(9, 3))
+expect rect(2, 2, 4, 4).blocks(point(0, 4), point(4, 0))
+expect not rect(2, 2, 4, 4).blocks(point(0, 3), point(3, 0))
+expect not rect(2, 2, 4, 4).blocks(point(0, 0), point(1, 1))

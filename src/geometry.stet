@@ -46,6 +46,10 @@ pub fn Rect.corners(self) -> [Point; 4] {
   ]
 }
 
+pub fn Rect.nearest_point(self, to: Point) -> Point {
+  Point { x: max(@left, min(to.x, @right)), y: max(@top, min(to.y, @bottom)) }
+}
+
 // Whether the straight line between two points touches this box, even just at its edge.
 pub fn Rect.blocks(self, from: Point, to: Point) -> Bool {
   if max(from.x, to.x) < @left or min(from.x, to.x) > @right { return false }
@@ -61,3 +65,52 @@ expect rect(2, 2, 4, 4).blocks(point(0, 3), point(9, 3))
 expect rect(2, 2, 4, 4).blocks(point(0, 4), point(4, 0))
 expect not rect(2, 2, 4, 4).blocks(point(0, 3), point(3, 0))
 expect not rect(2, 2, 4, 4).blocks(point(0, 0), point(1, 1))
+
+// All the points within `radius` of `center`.
+pub data Disc { center: Point, radius: Size }
+
+// Points on a rim are placed this far inside it, so that rounding can't leave them outside.
+const rim_margin = 3
+
+pub fn Disc.has(self, place: Point) -> Bool { place.distance(@center) <= @radius }
+
+fn Disc.nearest_point(self, to: Point) -> Point {
+  if @has(to) { return to }
+  @center.plus(to.minus(@center).scaled(max(@radius - rim_margin, 0), to.distance(@center)))
+}
+
+// The nearest point that's in both discs, or none if they barely overlap or don't at all.
+fn nearest_in_both(a: Disc, b: Disc, to: Point) -> Point? {
+  if b.has(a.nearest_point(to)) { return a.nearest_point(to) }
+  if a.has(b.nearest_point(to)) { return b.nearest_point(to) }
+
+  // That leaves the two points where the rims cross, one on each side of the line between centers.
+  line = b.center.minus(a.center)
+  gap = line.length()
+  if gap == 0 { return none }
+  (a_squared, b_squared) = ((a.radius - rim_margin).pow(2), (b.radius - rim_margin).pow(2))
+  along = (a_squared - b_squared + line.dot(line)) / (2 * gap)
+  if along.abs() > a.radius - rim_margin { return none }
+
+  across = (a_squared - along * along).isqrt()
+  sideways = if line.cross(to.minus(a.center)) >= 0 { across } else { -across }
+  perpendicular = Point { x: -line.y, y: line.x }
+  a.center.plus(line.scaled(along, gap)).plus(perpendicular.scaled(sideways, gap))
+}
+
+// The nearest point that's in each of the discs that are given.
+pub fn nearest_within(first: Disc?, second: Disc?, to: Point) -> Point? {
+  match (first, second) {
+    (some(a), some(b)) => nearest_in_both(a, b, to)
+    (some(only), none) | (none, some(only)) => only.nearest_point(to)
+    (none, none) => to
+  }
+}
+
+test "a point below two discs is pulled to where their rims cross" {
+  a = Disc { center: point(0, 0), radius: 5 * pixel }
+  b = Disc { center: point(6, 0), radius: 5 * pixel }
+  expect nearest_within(a, b, point(3, 9)) is some(found) and found.distance(point(3, 4)) < 10
+  expect nearest_within(a, b, point(3, 1)) == point(3, 1)
+  expect nearest_within(a, Disc { ..b, center: point(11, 0) }, point(3, 9)) is none
+}

@@ -1,0 +1,36 @@
+// A room, seen from the side. The shoe starts at the left, and the door is at the right.
+import ./geometry { Point, Rect, pixel }
+import ./wrapping { Snag }
+
+// The ceiling is at 0.
+pub const floor = 40 * pixel
+
+// `hooks` are in order from left to right.
+pub data Room { width: Int, start: Point, furniture: List<Rect> = [], hooks: List<Point> = [] }
+
+pub fn Room.snags(self) -> List<Snag> {
+  corners = @furniture.flat_map(piece => piece.corners().map(at => Snag { at }))
+  corners + @hooks.map(at => Snag { at, is_hook: true })
+}
+
+// Moves a ball's center out of the walls and furniture that the ball overlaps.
+pub fn Room.push_clear(self, center: Point, radius: Int) -> Point {
+  open = Rect { left: radius, top: radius, right: @width - radius, bottom: floor - radius }
+  var moved = open.nearest_point(center)
+  for piece in @furniture {
+    surface = piece.nearest_point(moved)
+    gap = moved.distance(surface)
+    if 0 < gap < radius {
+      moved = surface.plus(moved.minus(surface).scaled(radius, gap))
+    }
+  }
+
+  moved
+}
+
+// Whether a ball fits here without overlapping a wall or any furniture.
+pub fn Room.fits(self, center: Point, radius: Int) -> Bool {
+  radius <= center.x <= @width - radius
+    and radius <= center.y <= floor - radius
+    and @furniture.all(piece => piece.nearest_point(center).distance(center) >= radius)
+}

@@ -1,0 +1,140 @@
+// How the shoe runs, falls and swings. Time goes in ticks of 10 ms, so a speed of 100 is one pixel
+// a second, and an acceleration of 1 is one pixel a second each second.
+import ./geometry { Disc, Point, nearest_within, pixel }
+import ./lace { End, Lace, Length, Side }
+import ./room { Room }
+import ./throwing { Throw }
+import ./wrapping { Move, follow }
+
+// The shoe collides as a ball.
+pub const radius = 2 * pixel
+
+// How far a taut lace may squeeze it into something.
+const squeeze = pixel / 20
+
+// This much of each end stays outside the eyelets, however far the other is paid out.
+const shortest_end = 4 * pixel
+
+const gravity = 70
+const run_speed = 2400
+const grip = 160
+const swing_push = 26
+const hop_speed = 3100
+const reel_speed = 3000
+const top_speed = 11_000
+
+// The lace and the furniture get this many turns to agree on where the shoe goes.
+const settling_rounds = 8
+
+pub table Lean | sign: Int {
+  backward     | -1
+  upright      | 0
+  forward      | 1
+}
+
+pub type Shoe {
+  pub readonly at: Point,
+  pub readonly velocity: Point = Point { x: 0, y: 0 },
+  pub readonly lace: Lace = Lace.new(),
+}
+
+pub fn Shoe.new(at: Point) -> Shoe { Shoe { at } }
+
+// Where this end lets the shoe go, or none if it's loose.
+fn leash(end: End) -> Disc? { end.pivot().map(center => Disc { center, radius: end.free }) }
+
+fn is_within_leashes(lace: Lace, at: Point) -> Bool {
+  Side.all.all(side => leash(lace.end(side)) is not some(disc) or disc.has(at))
+}
+
+pub fn Shoe.is_hooked(self, side: Side) -> Bool { @lace.end(side).hook is not none }
+
+pub fn Shoe.is_standing(self, room: Room) -> Bool {
+  probe = Point { x: @at.x, y: @at.y + squeeze }
+  room.push_clear(probe, radius).y < @at.y + squeeze / 2
+}
+
+// How much of an end could slide through the eyelets without moving the shoe.
+fn Shoe.slack(self, side: Side) -> Length {
+  end = @lace.end(side)
+  in_use = end.pivot().map(pivot => pivot.distance(@at)) else 0
+  Length(max(end.free - max(in_use, shortest_end), 0))
+}
+
+// The hook that a loose end would catch. A throw drags the other end's slack along with it.
+pub fn Shoe.would_catch(self, side: Side, toward: Point, room: Room) -> Point? {
+  reach = @lace.end(side).free + @slack(side.other())
+  Throw { from: @at, toward, reach }.first_hook(room.hooks, room.furniture)
+}
+
+// Throws a loose end, and returns the hook that it caught. It's pulled taut at once, and the other
+// end gets the rest of the lace.
+pub fn Shoe.throw(edit self, side: Side, toward: Point, room: Room) -> Point? {
+  require not @is_hooked(side)
+
+  hook = try @would_catch(side, toward, room)
+  @lace.pay_out(side, @slack(side.other()))
+  @lace.attach(side, hook)
+  @lace.pay_out(side.other(), @slack(side))
+  hook
+}
+
+pub fn Shoe.let_go(edit self, side: Side) { @lace.let_go(side) }
+
+pub fn Shoe.hop(edit self, room: Room) {
+  if @is_standing(room) { @velocity.y = -hop_speed }
+}
+
+// Moves as near to `target` as the room and `lace` allow, and takes that lace, with its new wraps.
+// If there's no such place close by, nothing changes.
+fn Shoe.settle(edit self, take lace: Lace, target: Point, room: Room) {
+  snags = room.snags()
+  var from = @at, wanted = target
+  for _ in 0..settling_rounds {
+    to = nearest_within(leash(lace.left), leash(lace.right), room.push_clear(wanted, radius))
+      else return
+
+    // A longer move could jump over something thin.
+    if to.distance(@at) > radius { return }
+    for side in Side.all {
+      if not follow(edit lace, side, Move { from, to }, snags) { return }
+    }
+
+    if is_within_leashes(lace, to) and room.fits(to, radius - squeeze) {
+      @lace = lace
+      @at = to
+      return
+    }
+
+    (from, wanted) = (to, to)
+  }
+}
+
+// Reels in one end for a tick, and pays out the other. That stops if the shoe would jam.
+pub fn Shoe.reel_in(edit self, side: Side, room: Room) {
+  spare = @lace.end(side).free - shortest_end
+  if spare <= 0 { return }
+
+  var lace = copy @lace
+  lace.pay_out(side.other(), Length(min(spare, reel_speed)))
+  @settle(lace, @at, room)
+}
+
+// The sideways acceleration that the shoe gives itself.
+fn Shoe.effort(self, lean: Lean, room: Room) -> Int {
+  if @is_standing(room) {
+    return (lean.sign * run_speed - @velocity.x).clamp(-grip, grip)
+  }
+
+  is_swinging = @is_hooked(:left) or @is_hooked(:right)
+  if is_swinging or lean.sign * @velocity.x < run_speed { lean.sign * swing_push } else { 0 }
+}
+
+pub fn Shoe.tick(edit self, lean: Lean, room: Room) {
+  var stride = @velocity.plus(Point { x: @effort(lean, room), y: gravity })
+  if stride.length() > top_speed { stride = stride.scaled(top_speed, stride.length()) }
+
+  before = @at
+  @settle(@lace, before.plus(stride), room)
+  @velocity = @at.minus(before)
+}

@@ -5,8 +5,22 @@ import ./wrapping { Snag }
 // The ceiling is at 0.
 pub const floor = 40 * pixel
 
-// `hooks` are in order from left to right.
-pub data Room { width: Int, start: Point, furniture: List<Rect> = [], hooks: List<Point> = [] }
+pub const door_width = 10 * pixel
+
+// A stretch of wet floor.
+pub data Puddle { left: Int, right: Int }
+
+// `hooks` are in order from left to right. `hand_speed` is in units a tick.
+pub data Room {
+  width: Int,
+  start: Point,
+  hand_speed: Int = 0,
+  furniture: List<Rect> = [],
+  hooks: List<Point> = [],
+  puddles: List<Puddle> = [],
+}
+
+pub fn Room.door(self) -> Int { @width - door_width }
 
 pub fn Room.snags(self) -> List<Snag> {
   corners = @furniture.flat_map(piece => piece.corners().map(at => Snag { at }))

@@ -1,0 +1,133 @@
+// One attempt at one room: the shoe, the hand behind it, and what the player asks for.
+import ./geometry { Point, pixel }
+import ./lace { Side }
+import ./room { Room, floor }
+import ./shoe { Lean, Shoe, radius }
+
+pub const tick_time = 10ms
+
+// A terminal doesn't say when a key is released, so each press lasts this many ticks.
+const lean_ticks = 40
+const reel_ticks = 18
+
+// The hand starts this far behind the shoe, and hurries whenever it's farther than that.
+const head_start = 36 * pixel
+const grab_distance = 3 * pixel
+
+// The aim moves on from a hook once the shoe is this far past it.
+const aim_lag = 6 * pixel
+
+const puddle_depth = pixel / 2
+
+pub type Command =
+  | throw_or_let_go(Side)
+  | reel_in
+  | pay_out
+  | lean(Lean)
+  | hop
+  | aim_farther
+  | aim_nearer
+
+pub type Status = ready | running | escaped | soaked | grabbed
+
+// The latest throw, and the tick when it was made.
+pub data Fling { side: Side, toward: Point, caught: Point?, tick: Size }
+
+pub type Chase {
+  pub readonly room: Room,
+  pub readonly shoe: Shoe,
+  pub readonly hand: Point,
+  pub readonly status: Status = :ready,
+  pub readonly ticks: Size = 0,
+  pub readonly throws: Size = 0,
+  pub readonly fling: Fling? = none,
+  aim: Size = 0,
+  lean: Lean = :upright,
+  lean_until: Size = 0,
+  is_reeling_in: Bool = true,
+  reel_until: Size = 0,
+  newest_catch: Side = :left,
+}
+
+pub fn Chase.new(room: Room) -> Chase {
+  hand = Point { x: room.start.x - head_start, y: room.start.y }
+  Chase { room, shoe: Shoe.new(room.start), hand }
+}
+
+pub fn Chase.is_over(self) -> Bool { @status is :escaped | :soaked | :grabbed }
+
+// The hook that throws are aimed at.
+pub fn Chase.target(self) -> Point { @room.hooks[@aim] }
+
+// The end that reeling acts on, which is the one that caught last of those that are still hooked.
+pub fn Chase.lead(self) -> Side? {
+  [@newest_catch, @newest_catch.other()].first_where(side => @shoe.is_hooked(side))
+}
+
+fn Chase.aim_at(edit self, hook: Int) {
+  if 0 <= hook < @room.hooks.size { @aim = hook }
+}
+
+fn Chase.throw(edit self, side: Side) {
+  caught = @shoe.throw(side, @target(), @room)
+  @fling = Fling { side, toward: @target(), caught, tick: @ticks }
+  @throws += 1
+  if caught is some(hook) {
+    @newest_catch = side
+    @reel_until = @ticks
+    if hook == @target() { @aim_at(@aim + 1) }
+  }
+}
+
+// The clock and the hand start at the first command that isn't aiming.
+pub fn Chase.obey(edit self, command: Command) {
+  if @is_over() { return }
+  if command is not :aim_farther | :aim_nearer { @status = :running }
+
+  match command {
+    :throw_or_let_go(side) => if @shoe.is_hooked(side) { @shoe.let_go(side) } else { @throw(side) }
+    :reel_in | :pay_out =>
+      (@is_reeling_in, @reel_until) = (command is :reel_in, @ticks + reel_ticks)
+    :lean(lean) => (@lean, @lean_until) = (lean, @ticks + lean_ticks)
+    :hop => @shoe.hop(@room)
+    :aim_farther => @aim_at(@aim + 1)
+    :aim_nearer => @aim_at(@aim - 1)
+  }
+}
+
+fn Chase.move_shoe(edit self) {
+  mark = @target().x + aim_lag
+  was_short_of_mark = @shoe.at.x < mark
+
+  if @ticks < @reel_until and @lead() is some(lead) {
+    @shoe.reel_in(if @is_reeling_in { lead } else { lead.other() }, @room)
+  }
+
+  @shoe.tick(if @ticks < @lean_until { @lean } else { :upright }, @room)
+  if was_short_of_mark and @shoe.at.x >= mark { @aim_at(@aim + 1) }
+}
+
+// Nothing stops the hand, and it's never far from the shoe's height.
+fn Chase.move_hand(edit self) {
+  lag = max(@shoe.at.x - @hand.x - head_start, 0)
+  @hand.x += @room.hand_speed + lag / 200
+  @hand.y += (@shoe.at.y - @hand.y) / 16
+}
+
+fn Chase.judge(self) -> Status {
+  at = @shoe.at
+  if at.x >= @room.door() { return :escaped }
+
+  is_low = at.y + radius >= floor - puddle_depth
+  if is_low and @room.puddles.any(puddle => puddle.left <= at.x <= puddle.right) { return :soaked }
+  if at.x - @hand.x <= grab_distance { :grabbed } else { :running }
+}
+
+pub fn Chase.tick(edit self) {
+  if @status is not :running { return }
+
+  @move_shoe()
+  @move_hand()
+  @ticks += 1
+  @status = @judge()
+}

@@ -1,0 +1,94 @@
+import ./geometry { point }
+import ./room { Puddle }
+
+const dry = Room {
+  width: 120 * pixel,
+  start: point(20, 38),
+  hand_speed: 1000,
+  hooks: [point(30, 20), point(40, 2), point(100, 2)],
+}
+
+fn Chase.wait(edit self, ticks: Int) {
+  for _ in 0..ticks { @tick() }
+}
+
+fn run_forward(room: Room) -> Chase {
+  var chase = Chase.new(room)
+  while not chase.is_over() {
+    chase.obey(:lean(:forward))
+    chase.tick()
+  }
+
+  chase
+}
+
+test "nothing moves until the player does, and aiming is free" {
+  var chase = Chase.new(dry)
+  chase.obey(:aim_farther)
+  chase.obey(:aim_nearer)
+  chase.wait(1000)
+  expect chase == Chase.new(dry)
+}
+
+test "running across a dry room escapes it, and one with a puddle doesn't" {
+  expect run_forward(dry) is Chase { status: :escaped, ticks: 382, throws: 0, .. }
+
+  wet = run_forward(Room { ..dry, puddles: [Puddle { left: 50 * pixel, right: 60 * pixel }] })
+  expect wet.status is :soaked and wet.shoe.at.x / pixel == 50
+}
+
+test "the hand grabs a shoe that dawdles, and then nothing changes" {
+  var chase = Chase.new(dry)
+  chase.obey(:hop)
+  chase.wait(1000)
+  expect chase.status is :grabbed and chase.ticks == 330
+
+  ended = chase
+  chase.obey(:throw_or_let_go(:left))
+  chase.tick()
+  expect chase == ended
+}
+
+test "a miss counts as a throw, and letting go doesn't" {
+  var chase = Chase.new(dry)
+  chase.obey(:throw_or_let_go(:left))
+  chase.obey(:throw_or_let_go(:left))
+  expect chase.throws == 1 and not chase.shoe.is_hooked(:left)
+
+  for _ in 0..5 { chase.obey(:aim_farther) }
+  chase.obey(:throw_or_let_go(:right))
+  expect chase.throws == 2 and not chase.shoe.is_hooked(:right)
+}
+
+test "a hook in the way takes the throw, and the aim stays where it was" {
+  var chase = Chase.new(dry)
+  chase.obey(:aim_farther)
+  chase.obey(:throw_or_let_go(:right))
+  expect chase.shoe.lace.right.hook == point(30, 20) and chase.target() == point(40, 2)
+}
+
+test "the aim moves on after a catch, or when its hook is left behind" {
+  var chase = Chase.new(dry)
+  chase.obey(:throw_or_let_go(:right))
+  expect chase.target() == point(40, 2)
+  expect run_forward(dry).target() == point(100, 2)
+}
+
+test "reeling acts on the end that caught last, and then on the one that's left" {
+  var chase = Chase.new(Room { ..dry, hooks: [point(20, 20), point(34, 20)] })
+  expect chase.lead() is none
+  chase.obey(:throw_or_let_go(:left))
+  chase.obey(:throw_or_let_go(:right))
+
+  before = chase.shoe.lace.right.free
+  chase.obey(:reel_in)
+  chase.wait(30)
+  expect chase.lead() == :right and chase.shoe.lace.right.free == before - 54_000
+
+  chase.obey(:pay_out)
+  chase.wait(30)
+  expect chase.shoe.lace.right.free == before
+
+  chase.obey(:throw_or_let_go(:right))
+  expect chase.lead() == :left
+}

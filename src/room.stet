@@ -1,5 +1,6 @@
 // A room, seen from the side. The shoe starts at the left, and the door is at the right.
 import ./geometry { Point, Rect, pixel }
+import ./picture { Rgb }
 import ./wrapping { Snag }
 
 // The ceiling is at 0.
@@ -10,14 +11,27 @@ pub const door_width = 10 * pixel
 // A stretch of wet floor.
 pub data Puddle { left: Int, right: Int }
 
+pub data Patch { area: Rect, color: Rgb }
+pub data Sign { at: Point, text: Text, color: Rgb }
+
+// How a room is drawn, which has no effect on play. Later patches cover earlier ones.
+pub data Look {
+  wall: Rgb = 0,
+  scenery: List<Patch> = [],
+  surfaces: List<Patch> = [],
+  signs: List<Sign> = [],
+}
+
 // `hooks` are in order from left to right. `hand_speed` is in units a tick.
 pub data Room {
+  name: Text = "",
   width: Int,
   start: Point,
   hand_speed: Int = 0,
   furniture: List<Rect> = [],
   hooks: List<Point> = [],
   puddles: List<Puddle> = [],
+  look: Look = Look {},
 }
 
 pub fn Room.door(self) -> Int { @width - door_width }

@@ -1,0 +1,92 @@
+// Things to put in a room. Every measurement here is in pixels. A terminal's row is two pixels
+// tall, so tops and bottoms are even.
+import ./geometry { pixel, point, rect }
+import ./picture { Rgb }
+import ./room { Look, Patch, Puddle, Room, Sign, floor }
+
+const ground = floor / pixel
+
+pub const oak = 0xb9834a
+pub const walnut = 0x8a5a34
+pub const porcelain = 0xdde6ea
+const shadowed_wood = 0x5a3d26
+const brass = 0xffd24a
+const chalk = 0xb8bccb
+
+// `hand_speed` is in pixels a second, and the shoe starts on a surface at the height `ledge`.
+pub fn bare_room(name: Str, width: Int, wall: Rgb, ledge: Int, hand_speed: Int) -> Room {
+  var room = Room {
+    name,
+    width: width * pixel,
+    start: point(24, ledge - 2),
+    hand_speed: hand_speed * pixel / 100,
+    look: Look { wall },
+  }
+
+  for x in 4..width by 12 { backdrop(edit room, x, 0, x + 2, ground, wall + 0x060606) }
+  backdrop(edit room, 0, ground - 2, width, ground, wall + 0x141414)
+
+  door = room.door() / pixel
+  backdrop(edit room, door - 2, 0, width, ground, walnut)
+  backdrop(edit room, door, 2, width, ground, 0xfff0b8)
+  room.look.signs.push(Sign { at: point(door + 2, 18), text: "OUT »»", color: shadowed_wood })
+  room
+}
+
+// Scenery, which the shoe and the lace pass in front of.
+pub fn backdrop(edit room: Room, left: Int, top: Int, right: Int, bottom: Int, color: Rgb) {
+  room.look.scenery.push(Patch { area: rect(left, top, right, bottom), color })
+}
+
+// A detail on the front of something solid.
+pub fn paint(edit room: Room, left: Int, top: Int, right: Int, bottom: Int, color: Rgb) {
+  room.look.surfaces.push(Patch { area: rect(left, top, right, bottom), color })
+}
+
+pub fn solid(edit room: Room, left: Int, top: Int, right: Int, bottom: Int, color: Rgb) {
+  room.furniture.push(rect(left, top, right, bottom))
+  paint(edit room, left, top, right, bottom, color)
+}
+
+pub fn sign(edit room: Room, x: Int, y: Int, text: Str) {
+  room.look.signs.push(Sign { at: point(x, y), text, color: chalk })
+}
+
+pub fn puddle(edit room: Room, left: Int, right: Int) {
+  room.puddles.push(Puddle { left: left * pixel, right: right * pixel })
+}
+
+fn catch_point(edit room: Room, x: Int, y: Int, symbol: Str) {
+  at = point(x, y + 1)  // The middle of the row that the symbol is in.
+  room.hooks.insert(room.hooks.count(hook => hook.x <= at.x), at)
+  room.look.signs.push(Sign { at, text: symbol, color: brass })
+}
+
+pub fn hook(edit room: Room, x: Int, y: Int) { catch_point(edit room, x, y, "J") }
+
+// The shoe swings in front of a leg, and the lace can catch the knob near its top.
+fn leg(edit room: Room, x: Int, top: Int) {
+  backdrop(edit room, x - 1, top, x + 2, ground, shadowed_wood)
+  catch_point(edit room, x, top + 2, "O")
+}
+
+// A chair whose back is at its right.
+pub fn chair(edit room: Room, left: Int) {
+  solid(edit room, left, 12, left + 24, 14, oak)
+  solid(edit room, left + 21, 0, left + 24, 12, oak)
+  backdrop(edit room, left + 2, 30, left + 22, 32, shadowed_wood)
+  leg(edit room, left + 1, 14)
+  leg(edit room, left + 22, 14)
+}
+
+pub fn window(edit room: Room, left: Int, top: Int) {
+  backdrop(edit room, left, top, left + 19, top + 14, 0x565a6e)
+  for x in [left + 1, left + 10] {
+    for y in [top + 2, top + 8] { backdrop(edit room, x, y, x + 8, y + 4, 0x3c6690) }
+  }
+}
+
+pub fn poster(edit room: Room, left: Int, top: Int, text: Str) {
+  backdrop(edit room, left, top, left + text.size + 4, top + 6, 0x5e3346)
+  sign(edit room, left + 2, top + 2, text)
+}

@@ -75,10 +75,10 @@ fn braille(dots: u8) -> Char {
   }
 }
 
-pub fn Picture.show(self, edit frame: Frame, first_row: Int) {
+pub fn Picture.show(self, edit frame: Frame, left: Int, top: Int) {
   for index, cell in @cells {
     (letter, ink, background) = cell.look()
     style = Style { color: color(ink), background: color(background) }
-    frame.put(index % @columns, first_row + index / @columns, "{letter}", style)
+    frame.put(left + index % @columns, top + index / @columns, "{letter}", style)
   }
 }

@@ -1,6 +1,6 @@
 fn Picture.text(self) -> Text {
   var frame = Frame.new((@columns, @rows))
-  @show(edit frame, 0)
+  @show(edit frame, 0, 0)
   frame.text().trim_end()
 }
 

@@ -3,7 +3,7 @@ import ./house
 
 fn text_of(chase: Chase, columns: Size = 80, rows: Size = 21) -> Text {
   var frame = Frame.new((columns, rows))
-  draw_scene(chase, columns, rows).show(edit frame, 0)
+  draw_scene(chase, columns, rows).show(edit frame, 0, 0)
   frame.text()
 }
 

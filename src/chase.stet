@@ -10,8 +10,9 @@ pub const tick_time = 10ms
 const lean_ticks = 40
 const reel_ticks = 18
 
-// The hand starts this far behind the shoe, and hurries whenever it's farther than that.
-const head_start = 36 * pixel
+// The hand starts in sight, and hurries whenever it falls far behind.
+const head_start = 22 * pixel
+const hurry_distance = 36 * pixel
 const grab_distance = 3 * pixel
 
 // The aim moves on from a hook once the shoe is this far past it.
@@ -109,7 +110,7 @@ fn Chase.move_shoe(edit self) {
 
 // Nothing stops the hand, and it's never far from the shoe's height.
 fn Chase.move_hand(edit self) {
-  lag = max(@shoe.at.x - @hand.x - head_start, 0)
+  lag = max(@shoe.at.x - @hand.x - hurry_distance, 0)
   @hand.x += @room.hand_speed + lag / 200
   @hand.y += (@shoe.at.y - @hand.y) / 16
 }

@@ -41,7 +41,7 @@ test "the hand grabs a shoe that dawdles, and then nothing changes" {
   var chase = Chase.new(dry)
   chase.obey(:hop)
   chase.wait(1000)
-  expect chase.status is :grabbed and chase.ticks == 330
+  expect chase.status is :grabbed and chase.ticks == 190
 
   ended = chase
   chase.obey(:throw_or_let_go(:left))

@@ -72,11 +72,43 @@ fn leg(edit room: Room, x: Int, top: Int) {
 
 // A chair whose back is at its right.
 pub fn chair(edit room: Room, left: Int) {
-  solid(edit room, left, 12, left + 24, 14, oak)
-  solid(edit room, left + 21, 0, left + 24, 12, oak)
+  solid(edit room, left, 10, left + 24, 12, oak)
+  solid(edit room, left + 21, 0, left + 24, 10, oak)
   backdrop(edit room, left + 2, 30, left + 22, 32, shadowed_wood)
-  leg(edit room, left + 1, 14)
-  leg(edit room, left + 22, 14)
+  leg(edit room, left + 1, 12)
+  leg(edit room, left + 22, 12)
+}
+
+pub fn dining_table(edit room: Room, left: Int, right: Int) {
+  solid(edit room, left, 6, right, 10, oak)
+  paint(edit room, left + 6, 6, right - 6, 9, porcelain)
+  leg(edit room, left + 3, 10)
+  leg(edit room, right - 4, 10)
+}
+
+// A cupboard with a pair of handles.
+pub fn cupboard(edit room: Room, left: Int, top: Int, right: Int, bottom: Int, color: Rgb) {
+  (middle, handles) = ((left + right) / 2, (top + bottom) / 2)
+  solid(edit room, left, top, right, bottom, color)
+  paint(edit room, middle, top + 2, middle + 1, bottom, color - 0x202020)
+  for x in [middle - 2, middle + 2] { paint(edit room, x, handles, x + 1, handles + 2, brass) }
+}
+
+// A shelf with a row of books on it. Both are solid.
+pub fn bookshelf(edit room: Room, left: Int, top: Int, right: Int) {
+  solid(edit room, left, top, right, top + 6, oak)
+  spines: [Rgb; 3] = [0xc4504a, 0x4a8ac4, 0x62b06a]
+  for x in left..right {
+    paint(edit room, x, top, x + 1, top + 4, spines[x / 2 % spines.size])
+  }
+}
+
+// A lampshade, with a hook for a pull cord under it.
+pub fn lamp(edit room: Room, x: Int, bottom: Int) {
+  backdrop(edit room, x, 0, x + 1, bottom - 4, 0x6a6a74)
+  solid(edit room, x - 4, bottom - 4, x + 5, bottom, 0xe8c870)
+  paint(edit room, x - 4, bottom - 1, x + 5, bottom, 0xfff6d0)
+  hook(edit room, x, bottom + 2)
 }
 
 pub fn window(edit room: Room, left: Int, top: Int) {

@@ -1,10 +1,11 @@
 // The rooms, in the order that the shoe flees through them.
 import ./furnishing {
-  backdrop, bare_room, chair, hook, paint, porcelain, poster, puddle, sign, solid, walnut, window,
+  backdrop, bare_room, bookshelf, chair, cupboard, dining_table, hook, lamp, oak, paint, porcelain,
+  poster, puddle, sign, solid, walnut, window,
 }
 import ./room { Room }
 
-pub const rooms: List<Room> = [bedroom()]
+pub const rooms: List<Room> = [bedroom(), landing(), bathroom(), dining_room(), kitchen(), porch()]
 
 fn bedroom() -> Room {
   var room = bare_room("Bedroom", width: 184, wall: 0x232744, ledge: 24, hand_speed: 5)
@@ -18,9 +19,106 @@ fn bedroom() -> Room {
   for x in [46, 74, 102] { hook(edit room, x, 4) }
   chair(edit room, 128)
   puddle(edit room, 132, 152)
-  sign(edit room, 4, 10, "D throws one end")
-  sign(edit room, 48, 20, "A throws the other")
-  sign(edit room, 48, 22, "D again lets go")
-  sign(edit room, 102, 20, "W climbs the lace")
+  sign(edit room, 4, 10, "D throws one end, → swings")
+  sign(edit room, 40, 34, "A throws the other end")
+  sign(edit room, 40, 36, "The same key lets go")
+  sign(edit room, 84, 36, "W climbs the lace")
+  room
+}
+
+// Shelves hang in the way of the swings, for the lace to wrap around.
+fn landing() -> Room {
+  var room = bare_room("Landing", width: 236, wall: 0x1f3630, ledge: 22, hand_speed: 7)
+  cupboard(edit room, 0, 22, 28, 40, walnut)
+  poster(edit room, 2, 2, "HOME SWEAT HOME")
+  puddle(edit room, 28, 124)
+  hook(edit room, 46, 2)
+  bookshelf(edit room, 50, 6, 60)
+  sign(edit room, 36, 36, "A wrap tightens the swing")
+  for x in [78, 104] { hook(edit room, x, 4) }
+  window(edit room, 82, 12)
+  cupboard(edit room, 124, 32, 142, 40, oak)
+  puddle(edit room, 142, 224)
+  hook(edit room, 134, 4)
+  hook(edit room, 160, 2)
+  bookshelf(edit room, 164, 6, 174)
+  for x in [190, 216] { hook(edit room, x, 4) }
+  room
+}
+
+// The bath has to be cleared, and then the cabinet ducked.
+fn bathroom() -> Room {
+  var room = bare_room("Bathroom", width: 252, wall: 0x1a3644, ledge: 22, hand_speed: 8)
+  cupboard(edit room, 0, 22, 28, 40, 0xa9c4cc)
+  poster(edit room, 4, 2, "NOW WASH YOUR FEET")
+  puddle(edit room, 28, 240)
+  for x in [46, 72, 96, 122] { hook(edit room, x, 2) }
+  window(edit room, 100, 6)
+  solid(edit room, 88, 26, 132, 40, porcelain)
+  paint(edit room, 91, 26, 129, 28, 0x8fd0ff)
+  paint(edit room, 88, 37, 132, 40, 0xa9b8c0)
+  hook(edit room, 152, 2)
+  cupboard(edit room, 156, 0, 174, 10, 0xa9c4cc)
+  hook(edit room, 176, 12)
+  hook(edit room, 202, 6)
+  hook(edit room, 228, 4)
+  room
+}
+
+// There's little to catch but legs, so the swings are low and short.
+fn dining_room() -> Room {
+  var room = bare_room("Dining room", width: 272, wall: 0x3a1f2a, ledge: 26, hand_speed: 9)
+  cupboard(edit room, 0, 26, 28, 40, walnut)
+  poster(edit room, 4, 4, "NO SHOES ON THE TABLE")
+  for x in [68, 144, 208] { puddle(edit room, x, x + 52) }
+  chair(edit room, 42)
+  window(edit room, 94, 14)
+  dining_table(edit room, 84, 124)
+  chair(edit room, 142)
+  lamp(edit room, 188, 8)
+  chair(edit room, 208)
+  hook(edit room, 252, 6)
+  room
+}
+
+// Under the cupboards, over the fridge.
+fn kitchen() -> Room {
+  var room = bare_room("Kitchen", width: 296, wall: 0x35321c, ledge: 22, hand_speed: 10)
+  cupboard(edit room, 0, 22, 28, 40, 0x6fa07a)
+  window(edit room, 4, 2)
+  puddle(edit room, 28, 140)
+  puddle(edit room, 160, 284)
+  hook(edit room, 48, 2)
+  cupboard(edit room, 52, 0, 100, 8, 0x6fa07a)
+  for x in [72, 96] { hook(edit room, x, 10) }
+  hook(edit room, 122, 4)
+  solid(edit room, 140, 16, 160, 40, porcelain)
+  paint(edit room, 140, 24, 160, 25, 0x8a98a0)
+  paint(edit room, 142, 27, 143, 33, 0x8a98a0)
+  paint(edit room, 151, 28, 156, 32, 0xffd24a)
+  hook(edit room, 146, 0)
+  hook(edit room, 178, 2)
+  lamp(edit room, 208, 8)
+  poster(edit room, 214, 20, "WET FLOOR")
+  chair(edit room, 230)
+  hook(edit room, 276, 4)
+  room
+}
+
+// The hooks are far apart, and the hand is at its quickest.
+fn porch() -> Room {
+  var room = bare_room("Porch", width: 340, wall: 0x262a36, ledge: 20, hand_speed: 12)
+  cupboard(edit room, 0, 20, 28, 40, oak)
+  poster(edit room, 4, 2, "MIND THE RAIN")
+  puddle(edit room, 28, 328)
+  for x in 56..310 by 50 { window(edit room, x, 14) }
+  for x in [48, 84, 120] { hook(edit room, x, 2) }
+  bookshelf(edit room, 124, 6, 132)
+  lamp(edit room, 156, 8)
+  cupboard(edit room, 176, 28, 190, 40, walnut)
+  hook(edit room, 190, 2)
+  chair(edit room, 216)
+  hook(edit room, 272, 2)
+  lamp(edit room, 308, 6)
   room
 }

@@ -1,0 +1,113 @@
+import ./chase { Chase, Command }
+import ./geometry { Point, Rect, pixel }
+import ./lace { Side }
+import ./shoe { radius }
+import ./steady_player
+
+// Plays to the end, with one command every `pace` ticks.
+fn play(room: Room, pace: Int, choose: fn(Chase) -> Command) -> Chase {
+  var chase = Chase.new(room)
+  while not chase.is_over() {
+    chase.obey(choose(chase))
+    for _ in 0..pace { chase.tick() }
+  }
+
+  chase
+}
+
+test "a steady player usually escapes each room, at two to four keys a second" {
+  room = rooms[each(0..rooms.size)]
+  var escapes = 0
+  for pace in 25..45 {
+    if play(room, pace, chase => steady_player.next_command(chase)).status is :escaped {
+      escapes += 1
+    }
+  }
+
+  expect escapes >= 12
+}
+
+test "no room can be crossed by running and hopping" {
+  room = rooms[each(0..rooms.size)]
+  for strides in 2..20 {
+    chase =
+      play(room, 10, now => if now.ticks / 10 % strides == 1 { :hop } else { :lean(:forward) })
+    expect chase.status is not :escaped
+  }
+}
+
+test "the shoe starts on solid ground, and every hook is in the open" {
+  room = rooms[each(0..rooms.size)]
+  expect room.fits(room.start, radius) and Chase.new(room).shoe.is_standing(room)
+  expect room.hooks.all(at => room.fits(at, pixel)) and room.hooks.map(at => at.x).is_sorted()
+}
+
+fn inside(piece: Rect) -> Rect {
+  Rect {
+    left: piece.left + 1,
+    top: piece.top + 1,
+    right: piece.right - 1,
+    bottom: piece.bottom - 1,
+  }
+}
+
+// Measures the lace as it lies in the room, without trusting the lengths that it has recorded.
+fn expect_sound(chase: Chase) {
+  (room, shoe) = (chase.room, chase.shoe)
+  expect room.fits(shoe.at, radius * 9 / 10)
+
+  var laid_out = 0
+  for side in Side.all {
+    end = shoe.lace.end(side)
+    var path: List<Point> = [end.hook else continue]
+    for wrap in end.wraps { path.push(wrap.at) }
+    path.push(shoe.at)
+
+    for i in 1..path.size {
+      expect not room.furniture.any(piece => inside(piece).blocks(path[i - 1], path[i]))
+      laid_out += path[i - 1].distance(path[i])
+    }
+
+    for i, wrap in end.wraps { expect wrap.length == path[i].distance(wrap.at) }
+    expect path[path.size - 2].distance(shoe.at) <= end.free
+  }
+
+  expect laid_out <= 56 * pixel
+}
+
+// A shoe that stays still in the open, even without leaning, must be hanging below what holds it.
+fn expect_not_frozen(chase: Chase) {
+  var shoe = copy chase.shoe
+  shoe.tick(:upright, chase.room)
+  if shoe.at != chase.shoe.at or not chase.room.fits(shoe.at, radius + pixel / 10) { return }
+  pivots = Side.all.filter_map(side => shoe.lace.end(side).pivot())
+  expect pivots.any(pivot => pivot.x <= shoe.at.x + pixel)
+  expect pivots.any(pivot => pivot.x >= shoe.at.x - pixel)
+}
+
+// The room is dried and the hand is slowed, so that the flailing can go on.
+fn flail(room: Room, steady_commands: Int, commands: [Command]) {
+  var chase = Chase.new(Room { ..room, puddles: [], hand_speed: -pixel }), still = 0
+  for turn in 0..steady_commands + commands.size {
+    is_steady = turn < steady_commands
+    chase.obey(
+      if is_steady { steady_player.next_command(chase) } else { commands[turn - steady_commands] }
+    )
+    for _ in 0..25 {
+      chase.tick()
+      if chase.status is not :running { break }
+      expect_sound(chase)
+      still = if chase.shoe.velocity.length() == 0 { still + 1 } else { 0 }
+      if still > 5 { expect_not_frozen(chase) }
+    }
+  }
+}
+
+type SteadyCommands = Int where 1 <= it <= 40
+
+test "the lace holds, and nothing goes through furniture" (
+  start: SteadyCommands,
+  commands: [Command; 24],
+) {
+  for room in rooms { flail(room, start, commands) }
+}

@@ -1,6 +1,7 @@
 // One attempt at one room: the shoe, the hand behind it, and what the player asks for.
 import ./geometry { Point, pixel }
 import ./lace { Side }
+import ./records { Score }
 import ./room { Room, floor }
 import ./shoe { Lean, Shoe, radius }
 
@@ -56,6 +57,10 @@ pub fn Chase.new(room: Room) -> Chase {
 }
 
 pub fn Chase.is_over(self) -> Bool { @status is :escaped | :soaked | :grabbed }
+
+pub fn Chase.score(self) -> Score {
+  Score { milliseconds: Size((tick_time * @ticks).ms()), throws: @throws }
+}
 
 // The hook that throws are aimed at.
 pub fn Chase.target(self) -> Point { @room.hooks[@aim] }

@@ -7,6 +7,7 @@ import screen_io { ScreenIo }
 import terminal
 import extra/term_ui as ui
 import ./app { App }
+import ./records { Records }
 import ./view
 
 // Swing a fleeing shoe through a house by its laces.
@@ -32,7 +33,7 @@ fn run_on_screen(edit app: App) -> ui.Ending {
 
 fn main() -> u8 {
   _ = cli.read<Options>("runaway-shoe") catch e { return cli.report(e) }
-  var app = App.new()
+  var app = App.new(Records.new())
   ending = run_on_screen(edit app) catch e {
     return io.report(1, "runaway-shoe: can't use the terminal: {e}")
   }

@@ -1,18 +1,17 @@
 // The screen during a chase: a status line, the room, a gauge for the lace and a line of help.
 import extra/tui { Frame, Style }
-import ./app { App }
-import ./chase { Chase, tick_time }
+import ./app { Attempt }
+import ./chase { Chase }
 import ./geometry { pixel }
 import ./lace { Side, lace_length }
 import ./picture { color }
 import ./scene { draw_scene, lace_color }
 
-const help = "A D throw/let go  W S reel  ←→ swing  ↑↓ aim  Space hop  R retry  P pause"
+const help = "A D throw/let go  W S reel  ←→ swing  ↑↓ aim  Space hop  R retry  Esc menu"
 const track_width = 20
 
-pub fn stopwatch(ticks: Size) -> Text {
-  hundredths = (tick_time * ticks).ms() / 10
-  "{hundredths / 100}.{(hundredths % 100).zero_pad(2)}s"
+pub fn stopwatch(milliseconds: Size) -> Text {
+  "{milliseconds / 1000}.{(milliseconds / 10 % 100).zero_pad(2)}s"
 }
 
 pub fn put_centered(edit frame: Frame, row: Int, text: Str, style: Style = Style {}) {
@@ -28,10 +27,13 @@ fn track(chase: Chase) -> Text {
     .join("")
 }
 
-fn status_line(app: App) -> Text {
-  chase = app.chase
-  throws = chase.throws.with_noun("throw", "throws")
-  "{chase.room.name}  {track(chase)} {stopwatch(chase.ticks).pad_start(7)}  {throws.pad_end(9)}"
+fn status_line(attempt: Attempt) -> Text {
+  chase = attempt.chase
+  time = stopwatch(chase.score().milliseconds).pad_start(7)
+  throws = chase.throws.with_noun("throw", "throws").pad_end(9)
+  best =
+    attempt.to_beat.map(score => "  best {stopwatch(score.milliseconds)}, {score.throws}") else ""
+  "{chase.room.name}  {track(chase)} {time}  {throws}{best}"
 }
 
 fn end_state(chase: Chase, side: Side) -> Text {
@@ -62,14 +64,29 @@ fn draw_gauge(edit frame: Frame, row: Int, chase: Chase) {
   frame.append(" {end_state(chase, :right)} D", right)
 }
 
-fn banner(app: App) -> List<Text> {
-  if app.is_paused { return ["Paused", "P carries on"] }
+fn escape_banner(attempt: Attempt, is_last_room: Bool) -> List<Text> {
+  score = attempt.chase.score()
+  throws = score.throws.with_noun("throw", "throws")
+  headline = if is_last_room { "FREE! No gym class today." } else { "ESCAPED!" }
 
-  match app.chase.status {
+  var lines: List<Text> = [headline, "{stopwatch(score.milliseconds)} and {throws}"]
+  if attempt.to_beat is some(best) {
+    if score.milliseconds < best.milliseconds { lines.push("Your fastest escape yet") }
+    if score.throws < best.throws { lines.push("Your fewest throws yet") }
+  }
+
+  lines.push("Enter {if is_last_room { "for the menu" } else { "for the next room" }}, R to retry")
+  lines
+}
+
+fn banner(attempt: Attempt, is_last_room: Bool) -> List<Text> {
+  if attempt.is_paused { return ["Paused", "P carries on, Q quits"] }
+
+  match attempt.chase.status {
     :ready | :running => []
     :soaked => ["SPLOSH! Nobody runs far with a wet sole.", "Enter tries again"]
     :grabbed => ["GOTCHA! It's off to gym class.", "Enter tries again"]
-    :escaped => ["ESCAPED!", "Enter plays again"]
+    :escaped => escape_banner(attempt, is_last_room)
   }
 }
 
@@ -85,12 +102,12 @@ fn draw_banner(edit frame: Frame, first_row: Int, lines: [Text]) {
   }
 }
 
-pub fn draw_play(edit frame: Frame, app: App) {
-  picture = draw_scene(app.chase, frame.columns, Size(max(frame.rows - 3, 0)))
+pub fn draw_play(edit frame: Frame, attempt: Attempt, is_last_room: Bool) {
+  picture = draw_scene(attempt.chase, frame.columns, Size(max(frame.rows - 3, 0)))
   top = max((frame.rows - picture.rows - 3) / 2, 0)
-  put_centered(edit frame, top, status_line(app), Style { bold: true })
+  put_centered(edit frame, top, status_line(attempt), Style { bold: true })
   picture.show(edit frame, (frame.columns - picture.columns) / 2, top + 1)
-  draw_gauge(edit frame, top + picture.rows + 1, app.chase)
+  draw_gauge(edit frame, top + picture.rows + 1, attempt.chase)
   put_centered(edit frame, top + picture.rows + 2, help, Style { dim: true })
-  draw_banner(edit frame, top + 1 + picture.rows / 5, banner(app))
+  draw_banner(edit frame, top + 1 + picture.rows / 5, banner(attempt, is_last_room))
 }

@@ -3,6 +3,7 @@ import extra/term_ui as ui
 import extra/tui { Key }
 import ./app { App }
 import ./chase { Command, tick_time }
+import ./menu_screen { draw_menu }
 import ./play_screen { draw_play }
 
 const ticks_per_frame = 3
@@ -20,13 +21,33 @@ table command_for(key: Key) -> Command? {
   else       => none
 }
 
-fn press(edit app: App, key: Key) {
+fn press_in_menu(edit app: App, key: Key) {
   match key {
-    :char('q') => ui.quit()
-    :char('r') => app.restart()
+    :up | :char('w') => app.select(-1)
+    :down | :char('s') => app.select(1)
+    :enter | :char(' ') => app.start()
+    else => {}
+  }
+}
+
+fn press_in_room(edit app: App, key: Key) {
+  match key {
+    :escape => app.show_menu()
+    :char('r') => app.start()
     :char('p') => app.toggle_pause()
-    :enter => if app.chase.is_over() { app.restart() }
+    :enter => app.carry_on()
     else => if command_for(key) is some(command) { app.obey(command) }
+  }
+}
+
+// Q is next to A and W, so a slip of the finger in a room only pauses.
+fn press(edit app: App, key: Key) {
+  if key is :char('q') {
+    if app.is_moving() { app.toggle_pause() } else { ui.quit() }
+  } else if app.attempt is none {
+    press_in_menu(edit app, key)
+  } else {
+    press_in_room(edit app, key)
   }
 }
 
@@ -43,5 +64,8 @@ pub fn show(edit app: App) {
     for _ in 0..ticks_per_frame { app.tick() }
   }
 
-  ui.canvas((edit frame) => draw_play(edit frame, app))
+  ui.canvas((edit frame) => match app.attempt {
+    some(attempt) => draw_play(edit frame, attempt, app.is_in_last_room())
+    none => draw_menu(edit frame, app)
+  })
 }

@@ -1,8 +1,11 @@
 // A Session runs the view with no terminal.
+import ./records { Records, Score }
+import ./steady_player
 
+const up = "\x1b[A"
 const right = "\x1b[C"
 
-type Player { app: App = App.new(), session: ui.Session = ui.Session.new((80, 24)) }
+type Player { app: App = App.new(Records.new()), session: ui.Session = ui.Session.new((80, 24)) }
 
 fn Player.screen(edit self) -> Text {
   @session.render((edit provider) => with ui.View = edit provider { show(edit @app) }).text()
@@ -21,7 +24,7 @@ fn Player.play(edit self, keys: Str, frames: Int = 0) -> Text {
 
 test "the clock starts at the first move, and stops for a pause" {
   var player = Player {}
-  expect player.play("", frames: 10).contains("0.00s  0 throws")
+  expect player.play("\r", frames: 10).contains("0.00s  0 throws")
   expect player.play("d", frames: 10).contains("0.30s  1 throw")
 
   paused = player.play("pa", frames: 10)
@@ -32,22 +35,71 @@ test "the clock starts at the first move, and stops for a pause" {
 
 test "the gauge shows one end growing as the other is reeled in" {
   var player = Player {}
-  expect player.play("D").contains("A loose {"━".repeat(28)}●{"━".repeat(28)} reels D")
+  expect player.play("\rD").contains("A loose {"━".repeat(28)}●{"━".repeat(28)} reels D")
   expect player.play("w", frames: 10).contains("A loose {"━".repeat(33)}●{"━".repeat(23)} reels D")
 }
 
 test "running off the bed ends in the puddle, and Enter starts again" {
   var player = Player {}
-  expect player.play(right, frames: 60).contains("SPLOSH")
-  expect not player.play("\r").contains("SPLOSH") and player.app.chase.status is :ready
+  expect player.play("\r{right}", frames: 60).contains("SPLOSH")
+  expect not player.play("\r").contains("SPLOSH") and player.app.attempt?.chase.status == :ready
+  expect player.app.records == Records.new()
 }
 
 test "staying on the bed ends in gym class" {
   var player = Player {}
-  expect player.play(" ", frames: 250).contains("GOTCHA")
+  expect player.play("\r ", frames: 250).contains("GOTCHA")
+  expect player.app.records == Records.new()
+}
+
+fn Player.escape(edit self) -> Text {
+  while @app.attempt is some(attempt) and not attempt.chase.is_over() {
+    @app.obey(steady_player.next_command(attempt.chase))
+    _ = @play("", frames: 10)
+  }
+
+  @screen()
+}
+
+test "an escape sets the room's records, and Enter goes on to the next room" {
+  var player = Player {}
+  _ = player.play("\r")
+  expect player.escape().contains("ESCAPED!")
+
+  score = player.app.attempt?.chase.score() else panic("the room is still showing")
+  expect player.app.records.rooms.entry_list().map(entry => (entry.key, entry.value))
+    == [("Bedroom", score)]
+  expect player.play("\r").contains("Landing  ")
+}
+
+test "the banner says which record was beaten" {
+  var records = Records.new()
+  records.add("Bedroom", Score { milliseconds: 60_000, throws: 2 })
+  var player = Player { app: App.new(records) }
+  expect player.play("{up}\r").contains("best 60.00s, 2")
+
+  screen = player.escape()
+  expect screen.contains("fastest escape yet") and not screen.contains("fewest throws yet")
+}
+
+test "the menu lists the records, and starts at the first room that has none" {
+  var records = Records.new()
+  records.add("Bedroom", Score { milliseconds: 7050, throws: 3 })
+  var player = Player { app: App.new(records) }
+  expect player.screen().lines().any(line => line.words().list() == ["Bedroom", "7.05s", "3"])
+  expect player.app.selected == 1
+  expect player.play("{up}{up}\r").contains("Porch  ")
+}
+
+test "Q only pauses a chase, and quits the second time" {
+  var player = Player {}
+  expect player.play("\rdq").contains("Paused") and not player.session.has_quit()
+  _ = player.play("q")
+  expect player.session.has_quit()
 }
 
 test "a screen of any size can be drawn" (columns: u8, rows: u8) {
   var player = Player { session: ui.Session.new((Int(columns), Int(rows))) }
-  _ = player.play("dp")
+  _ = player.screen()
+  _ = player.play("\rdp")
 }

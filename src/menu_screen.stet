@@ -1,0 +1,57 @@
+// The title, the rooms with their records, and how to play.
+import extra/tui { Frame, Style }
+import ./app { App }
+import ./house
+import ./picture { Picture }
+import ./play_screen { put_centered, stopwatch }
+import ./sprites
+
+const instructions = [
+  "A  D   throw the left or right end at the marked hook, or let it go",
+  "W  S   reel in or pay out. It's one lace: the other end does the reverse",
+  "←  →   run, or lean into a swing     ↑  ↓   aim at another hook",
+]
+
+const banner_width = 56
+const banner_rows = 5
+
+fn banner() -> Picture {
+  var picture = Picture.new(banner_width, banner_rows, 0x232744)
+  for x in 0..3 { sprites.draw(edit picture, sprites.sleeve, x, 0) }
+  sprites.draw(edit picture, sprites.open_hand, 3, 0)
+  picture.write(23, 2, "THE RUNAWAY SHOE", 0xffffff)
+  picture.write(24, 6, "No gym today!", 0xffb347)
+  sprites.draw(edit picture, sprites.shoe[0], 42, 2)
+  picture
+}
+
+fn table_row(room: Str, fastest: Str, fewest: Str) -> Text {
+  " {room.pad_end(14)}{fastest.pad_start(14)}{fewest.pad_start(16)} "
+}
+
+pub fn draw_menu(edit frame: Frame, app: App) {
+  // On a short screen, the rooms come before the banner.
+  has_banner = frame.rows >= 21
+  var row = max((frame.rows - 21) / 2, 0)
+  if has_banner {
+    banner().show(edit frame, (frame.columns - banner_width) / 2, row)
+    row += banner_rows + 1
+  }
+
+  put_centered(edit frame, row, table_row("Room", "Fastest escape", "Fewest throws"), Style {
+    dim: true,
+  })
+
+  for number, room in house.rooms {
+    line = match app.records.rooms.get(room.name) {
+      some(best) => table_row(room.name, stopwatch(best.milliseconds), "{best.throws}")
+      none => table_row(room.name, "-", "-")
+    }
+
+    put_centered(edit frame, row + 1 + number, line, Style { reverse: number == app.selected })
+  }
+
+  row += house.rooms.size + 2
+  put_centered(edit frame, row, "↑↓ choose   Enter bolt   Q quit", Style { bold: true })
+  for offset, line in instructions { put_centered(edit frame, row + 2 + offset, line.pad_end(72)) }
+}

@@ -7,6 +7,7 @@ import screen_io { ScreenIo }
 import terminal
 import extra/term_ui as ui
 import ./app { App }
+import ./record_file
 import ./records { Records }
 import ./view
 
@@ -16,14 +17,34 @@ data Options is cli.Cli {}
 // How long the program has to finish after a signal such as SIGTERM.
 const time_to_stop = 5s
 
+// `saved` is the records as they were at the last load or save, and `warning` says why they
+// couldn't be saved since.
+type State { app: App, saved: Records, warning: Text? = none }
+
+fn save_changes(folder: Path, edit state: State) {
+  if state.app.records == state.saved { return }
+  record_file.save(folder, state.app.records)
+  (state.saved, state.warning) = (state.app.records, none)
+}
+
+// The game goes on after a failure, and the save is tried again.
+fn autosave(folder: Path, edit state: State) {
+  if state.app.records == state.saved { return }
+  if ui.every("save", if state.warning is none { 10ms } else { 5s }) {
+    save_changes(folder, edit state) catch e { state.warning = "Records not saved: {e}" }
+  }
+
+  if state.warning is some(warning) { ui.label(warning) }
+}
+
 // Takes over the terminal, runs the view until it ends, and then puts the terminal back.
-fn run_on_screen(edit app: App) -> ui.Ending {
+fn run_on_screen(folder: Path, edit state: State) -> ui.Ending {
+  options = ui.Options { uses_mouse: false, uses_alt: false }
   (ending, received) = terminal.full_screen(time_to_stop, screen => with ScreenIo = screen.io() {
-    ui.run(
-      edit app,
-      ui.Options { uses_mouse: false, uses_alt: false },
-      (edit draft, edit provider) => with ui.View = edit provider { view.show(edit draft) },
-    )
+    ui.run(edit state, options, (edit draft, edit provider) => with ui.View = edit provider {
+      view.show(edit draft.app)
+      autosave(folder, edit draft)
+    })
   })
 
   // If a signal stopped the program, it exits by that signal once main has returned.
@@ -33,9 +54,21 @@ fn run_on_screen(edit app: App) -> ui.Ending {
 
 fn main() -> u8 {
   _ = cli.read<Options>("runaway-shoe") catch e { return cli.report(e) }
-  var app = App.new(Records.new())
-  ending = run_on_screen(edit app) catch e {
+  folder = record_file.find_folder() catch e {
+    return io.report(1, "runaway-shoe: there's nowhere to keep records: {e}")
+  }
+
+  saved = record_file.load(folder) catch e {
+    return io.report(1, "runaway-shoe: can't read {record_file.path(folder).display()}: {e}")
+  }
+
+  var state = State { app: App.new(saved), saved }
+  ending = run_on_screen(folder, edit state) catch e {
     return io.report(1, "runaway-shoe: can't use the terminal: {e}")
+  }
+
+  save_changes(folder, edit state) catch e {
+    return io.report(1, "runaway-shoe: can't save the records: {e}")
   }
 
   match ending {

@@ -1,4 +1,5 @@
 // Each room's fastest escape and fewest throws, which may come from different escapes.
+import json { Json }
 
 pub data Score { milliseconds: Size, throws: Size }
 
@@ -11,6 +12,8 @@ pub type Records { pub readonly rooms: Map<Text, Score> = Map() }
         and now.throws <= was.throws
     }
   }
+
+pub Records is Json { is_saved = true }
 
 pub fn Records.new() -> Records { Records {} }
 

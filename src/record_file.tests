@@ -1,0 +1,111 @@
+// These tests play the real main on a simulated machine.
+import tasks
+import extra/tui
+import server/scenarios {
+  HostProcess, becomes_true, read_file, set_disk_fault, start_command, write_file,
+}
+import ./main
+
+const file = "state/runaway-shoe/records.json"
+
+// A way out of the bedroom with five throws, at one key every 300 ms. > is the right arrow.
+const route = "dwwawwdwwdwawaddwad>>"
+
+fn on_machine(scene: fn()) {
+  scenarios.run(main.main, autostart: false, settings: ["XDG_STATE_HOME=state"], scene)
+}
+
+fn shows(game: HostProcess, text: Str) -> Bool {
+  becomes_true(1s, () => {
+    var pane = tui.Pane.new(80, 24, 0)
+    _ = pane.push(game.terminal_output().bytes)
+    pane.frame(0).text().contains(text)
+  })
+}
+
+fn start_game() -> HostProcess {
+  game = start_command("", has_terminal: true)
+  expect shows(game, "Fastest escape")
+  game
+}
+
+fn escape_bedroom(games: [HostProcess]) {
+  for game in games { game.type_text("\r") }
+  for key in route.chars {
+    for game in games {
+      game.type_text(if key == '>' { "\x1b[C" } else { "{key}" })
+    }
+
+    _ = tasks.sleep(300ms)
+  }
+
+  _ = tasks.sleep(1s)
+  for game in games { expect shows(game, "ESCAPED!") }
+}
+
+fn quit(game: HostProcess) -> Int? {
+  game.type_text("q")
+  game.wait_for_exit(5s)
+}
+
+fn saved() -> Records {
+  json.decode<Records>(read_file(file) else panic("nothing was saved"))
+}
+
+test "a record survives a kill, and is there in the next game" with scenarios {
+  on_machine(() => {
+    first = start_game()
+    escape_bedroom([first])
+    first.signal(:kill)
+    expect saved().rooms.get("Bedroom")?.throws == 5
+
+    second = start_game()
+    second.type_text("w\r")
+    expect shows(second, "best 6.")
+    expect quit(second) == 0
+  })
+}
+
+test "games that save at the same time keep each other's better records" with scenarios {
+  on_machine(() => {
+    games = [start_game(), start_game()]
+    write_file(
+      file,
+      `{"rooms":{"Bedroom":{"milliseconds":60000,"throws":2},"Porch":{"milliseconds":9000,"throws":7}}}`,
+    )
+    escape_bedroom(games)
+    for game in games { expect quit(game) == 0 }
+
+    expect saved().rooms.get("Bedroom") is some(best)
+      and best.milliseconds < 7000
+      and best.throws == 2
+    expect saved().rooms.get("Porch")?.milliseconds == 9000
+  })
+}
+
+test "a full disk is reported, and the save is tried again" with scenarios {
+  on_machine(() => {
+    game = start_game()
+    set_disk_fault(:full)
+    escape_bedroom([game])
+    expect shows(game, "Records not saved")
+
+    set_disk_fault(:ok)
+    _ = tasks.sleep(6s)
+    expect saved().rooms.has("Bedroom")
+    expect quit(game) == 0
+  })
+}
+
+test "a damaged file is reported and left alone" with scenarios {
+  on_machine(() => {
+    running = start_game()
+    write_file(file, "oops")
+    late = start_command("", has_terminal: true)
+    expect late.wait_for_exit(1s) == 1 and late.terminal_output().contains("records.json")
+
+    escape_bedroom([running])
+    expect quit(running) == 1 and running.terminal_output().contains("can't save the records")
+    expect read_file(file) == "oops"
+  })
+}

@@ -55,7 +55,8 @@ fn bathroom() -> Room {
   for x in [46, 72, 96, 122] { hook(edit room, x, 2) }
   window(edit room, 100, 6)
   solid(edit room, 88, 26, 132, 40, porcelain)
-  paint(edit room, 91, 26, 129, 28, 0x8fd0ff)
+  paint(edit room, 96, 26, 106, 34, 0xf08aa0)
+  paint(edit room, 96, 31, 106, 32, 0xffffff)
   paint(edit room, 88, 37, 132, 40, 0xa9b8c0)
   hook(edit room, 152, 2)
   cupboard(edit room, 156, 0, 174, 10, 0xa9c4cc)

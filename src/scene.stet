@@ -153,7 +153,9 @@ fn Camera.draw_hand(edit self, chase: Chase) {
   is_closed = chase.status is :grabbed or chase.ticks / 30 % 3 == 2
   sprite = if is_closed { sprites.closed_hand } else { sprites.open_hand }
   (fingertips, y) = @locate(chase.hand)
-  wrist = fingertips + 3 - sprite[0].size
+
+  // While it's far behind, its fingers still poke in at the edge.
+  wrist = max(fingertips, 1) + 3 - sprite[0].size
   for x in 0..wrist { sprites.draw(edit @picture, sprites.sleeve, x, y - 6) }
   sprites.draw(edit @picture, sprite, wrist, y - 6)
 }

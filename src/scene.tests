@@ -21,6 +21,17 @@ test "a target that's out of reach is marked differently" {
   expect text.contains("(J)") and not text.contains("[J]")
 }
 
+test "the hand is in sight even when it's far behind" {
+  var chase = Chase.new(house.rooms[0])
+  chase.obey(:throw_or_let_go(:right))
+  chase.obey(:lean(:forward))
+  for _ in 0..145 { chase.tick() }  // The fingers are spread at this tick.
+  expect chase.shoe.at.x - chase.hand.x > 40 * pixel
+  expect text_of(chase)
+    .lines()[..20]
+    .any(line => line.starts_with("▀▀▀") or line.starts_with("▄▄▄"))
+}
+
 test "the scene can be drawn at any size, at any moment of a swing" (
   columns: u8,
   rows: u8,

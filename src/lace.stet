@@ -27,6 +27,10 @@ pub type Lace { pub readonly left: End, pub readonly right: End }
       + @right.wraps.sum(wrap => wrap.length)
     == lace_length
 
+  // Only an end that has caught something has wraps.
+  claim if @left.hook is none { @left.wraps.is_empty() }
+  claim if @right.hook is none { @right.wraps.is_empty() }
+
   // Wraps are only ever added or removed at the newest end of the list.
   claim every method {
     is_stack_change(old @left.wraps, @left.wraps)
@@ -71,7 +75,7 @@ pub fn Lace.attach(edit self, side: Side, hook: Point) {
 
 // A wrap shortens the free part, which is what tightens the swing.
 pub fn Lace.wrap(edit self, side: Side, wrap: Wrap) {
-  require wrap.length <= @end(side).free
+  require @end(side).hook is not none, wrap.length <= @end(side).free
   claim @end(side).wraps == (old @end(side)).wraps + [wrap]
   claim @end(side).free == (old @end(side)).free - wrap.length
   claim @end(side.other()) == old @end(side.other())

@@ -37,6 +37,9 @@ pub type Shoe {
   pub readonly velocity: Point = Point { x: 0, y: 0 },
   pub readonly lace: Lace = Lace.new(),
 }
+  // The lace never stretches: the shoe is never farther from a pivot than that end's free length.
+  claim if @lace.left.pivot() is some(pivot) { @at.distance(pivot) <= @lace.left.free }
+  claim if @lace.right.pivot() is some(pivot) { @at.distance(pivot) <= @lace.right.free }
 
 pub fn Shoe.new(at: Point) -> Shoe { Shoe { at } }
 
@@ -55,15 +58,14 @@ pub fn Shoe.is_standing(self, room: Room) -> Bool {
 }
 
 // How much of an end could slide through the eyelets without moving the shoe.
-fn Shoe.slack(self, side: Side) -> Length {
-  end = @lace.end(side)
-  in_use = end.pivot().map(pivot => pivot.distance(@at)) else 0
+fn slack(end: End, at: Point) -> Length {
+  in_use = end.pivot().map(pivot => at.distance(pivot)) else 0
   Length(max(end.free - max(in_use, shortest_end), 0))
 }
 
 // The hook that a loose end would catch. A throw drags the other end's slack along with it.
 pub fn Shoe.would_catch(self, side: Side, toward: Point, room: Room) -> Point? {
-  reach = @lace.end(side).free + @slack(side.other())
+  reach = @lace.end(side).free + slack(@lace.end(side.other()), @at)
   Throw { from: @at, toward, reach }.first_hook(room.hooks, room.furniture)
 }
 
@@ -71,11 +73,13 @@ pub fn Shoe.would_catch(self, side: Side, toward: Point, room: Room) -> Point? {
 // end gets the rest of the lace.
 pub fn Shoe.throw(edit self, side: Side, toward: Point, room: Room) -> Point? {
   require not @is_hooked(side)
+  claim result == (old self).would_catch(side, toward, room)
+  claim @lace.end(side).hook == result
 
   hook = try @would_catch(side, toward, room)
-  @lace.pay_out(side, @slack(side.other()))
+  @lace.pay_out(side, slack(@lace.end(side.other()), @at))
   @lace.attach(side, hook)
-  @lace.pay_out(side.other(), @slack(side))
+  @lace.pay_out(side.other(), slack(@lace.end(side), @at))
   hook
 }
 

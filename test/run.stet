@@ -22,14 +22,22 @@ fn main() {
     output: :terminal,
     rows: 24,
     columns: 80,
+    // Not the player's records.
+    settings: [exec.EnvVar { name: "XDG_STATE_HOME", value: "state" }],
     input_permit: exec.any_input(),
   }
 
-  // To pass arguments, write "{program} ARG" in place of `program`.
   :started(child) = exec.start(program, options) else panic("it didn't start")
   terminal = Exec.stream(child, :input) else panic("it has no terminal")
   var screen = tui.Pane.new(80, 24, 0)
-  wait_for(terminal, edit screen, "Bedroom")
+  wait_for(terminal, edit screen, "Fastest escape")
+  terminal.add("\r".bytes)
+  wait_for(terminal, edit screen, "[J]")
+  terminal.add("d".bytes)
+  wait_for(terminal, edit screen, "reels D")
+
+  // The shoe stays on the bed, so the hand gets it.
+  wait_for(terminal, edit screen, "GOTCHA")
   terminal.add("q".bytes)
 
   // Read to the end, since it can't end while the terminal's buffer is full.

@@ -14,3 +14,23 @@
 5. The lace holds me. It doesn't stretch, and neither it nor the shoe goes through furniture.
 6. Every room can be escaped, at a speed that a person can type.
 7. A record only ever gets better, and only by an escape.
+
+## Other rules
+- A throw lands at once. It catches a hook within two pixels of its line, unless furniture is in the
+  way, and it can catch the hook that the other end holds. A pixel is a column wide.
+- A throw can use all of the other end's slack. It's pulled taut when it catches, and the other end
+  gets what's left. Reeling and throwing leave at least four pixels on an end.
+- A miss counts as a throw. Letting go doesn't, and it undoes that end's wraps at once.
+- A hooked end wraps around corners of furniture and around other hooks, even for several laps. A
+  hook within four pixels of the shoe is brushed aside. Legs are scenery, apart from their knobs.
+- Slack lace wraps as if it were pulled straight, though it's drawn drooping.
+- The aim moves on when its hook is caught, or is left six pixels behind.
+- A press of an arrow lasts 0.4 s, and one of W or S lasts 0.18 s. Reeling stops if the shoe jams.
+- The clock and the hand start at the first key that isn't aiming. The clock counts the game's own
+  time, so a slow terminal doesn't cost a record.
+- The hand grabs the shoe when it draws level, at any height. It hurries when it's far behind, and is
+  then drawn at the edge of the screen. The door counts at any height too.
+- Every room can be chosen from the start. The two records may come from different escapes.
+- Q pauses a chase that's under way, and quits at any other time.
+- If the records can't be read, the game exits with 1 and leaves the file alone. If they can't be
+  saved, it warns and keeps trying, and exits with 1 if that still fails at the end.

@@ -1,6 +1,7 @@
+import math { pi, tau }
 import ./chase { Chase, Command }
 import ./geometry { Point, Rect, pixel }
-import ./lace { Side }
+import ./lace { Side, Wrap }
 import ./shoe { radius }
 import ./steady_player
 
@@ -75,6 +76,43 @@ fn expect_sound(chase: Chase) {
   expect laid_out <= 56 * pixel
 }
 
+// How far the lace turns at a wrap on its way to `next`, from 0 up to a whole turn.
+fn bend(wrap: Wrap, next: Point) -> F64 {
+  onward = next.minus(wrap.at)
+  clockwise = F64(wrap.heading.cross(onward)).atan2(F64(wrap.heading.dot(onward)))
+  angle = if wrap.turn is :clockwise { clockwise } else { -clockwise }
+  if angle < 0.0 { angle + tau } else { angle }
+}
+
+fn is_in_triangle(place: Point, a: Point, b: Point, c: Point) -> Bool {
+  sides = [(a, b), (b, c), (c, a)].map(((from, to)) => to.minus(from).cross(place.minus(from)))
+  sides.all(side => side > 0) or sides.all(side => side < 0)
+}
+
+// Compares the moments before and after a tick, to see that no wrap was missed or kept too long.
+fn expect_wraps_follow(before: Chase, after: Chase) {
+  (hooks, from, to) = (after.room.hooks, before.shoe.at, after.shoe.at)
+  for side in Side.all {
+    end = after.shoe.lace.end(side)
+    pivot = end.pivot() else continue
+
+    // Around a box, a lace that's pulled straight turns by a right angle at most.
+    for i, wrap in end.wraps {
+      next = end.wraps.get(i + 1)?.at else to
+      if not hooks.has(wrap.at) { expect bend(wrap, next) < pi / 2.0 + 0.001 }
+    }
+
+    // If the wraps are as they were, the lace swept over no hook, and began or ended no lap of one.
+    if end.wraps != before.shoe.lace.end(side).wraps { continue }
+    for hook in hooks {
+      is_brushed = min(hook.distance(from), hook.distance(to)) < 5 * pixel
+      expect is_brushed or not is_in_triangle(hook, pivot, from, to)
+    }
+
+    if end.wraps.last() is some(wrap) { expect (bend(wrap, to) - bend(wrap, from)).abs() <= pi }
+  }
+}
+
 // A shoe that stays still in the open, even without leaning, must be hanging below what holds it.
 fn expect_not_frozen(chase: Chase) {
   var shoe = copy chase.shoe
@@ -94,9 +132,11 @@ fn flail(room: Room, steady_commands: Int, commands: [Command]) {
       if is_steady { steady_player.next_command(chase) } else { commands[turn - steady_commands] }
     )
     for _ in 0..25 {
+      before = chase
       chase.tick()
       if chase.status is not :running { break }
       expect_sound(chase)
+      expect_wraps_follow(before, chase)
       still = if chase.shoe.velocity.length() == 0 { still + 1 } else { 0 }
       if still > 5 { expect_not_frozen(chase) }
     }

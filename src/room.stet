@@ -36,7 +36,26 @@ pub data Room {
 
 pub fn Room.door(self) -> Int { @width - door_width }
 
+pub spec fn Room.has_corner(self, at: Point) -> Bool {
+  any piece in @furniture {
+    (at.x == piece.left or at.x == piece.right) and (at.y == piece.top or at.y == piece.bottom)
+  }
+}
+
 pub fn Room.snags(self) -> List<Snag> {
+  // The lace can bend around every hook and every corner of furniture, and around nothing else.
+  claim every at in @hooks { result.has(Snag { at, is_hook: true }) }
+  claim every piece in @furniture {
+    result.has(Snag { at: Point { x: piece.left, y: piece.top } })
+      and result.has(Snag { at: Point { x: piece.right, y: piece.top } })
+      and result.has(Snag { at: Point { x: piece.left, y: piece.bottom } })
+      and result.has(Snag { at: Point { x: piece.right, y: piece.bottom } })
+  }
+
+  claim every snag in result {
+    if snag.is_hook { @hooks.has(snag.at) } else { @has_corner(snag.at) }
+  }
+
   corners = @furniture.flat_map(piece => piece.corners().map(at => Snag { at }))
   corners + @hooks.map(at => Snag { at, is_hook: true })
 }

@@ -47,6 +47,17 @@ test "furniture in the way tightens the swing, and it unwinds on the way back" {
   expect shoe.lace.left.pivot() == hook and shoe.lace.left.free == 25 * pixel
 }
 
+test "a hook in the way does the same, to either end" {
+  side = each(Side.all)
+  room = Room { ..bare, hooks: [hook, point(50, 14)] }
+  var shoe = Shoe.new(point(30, 17))
+  expect shoe.throw(side, hook, room) == hook
+  shoe.wait(130, room)
+  expect shoe.lace.end(side).pivot() == point(50, 14) and shoe.lace.end(side).free == 13 * pixel
+  shoe.wait(170, room)
+  expect shoe.lace.end(side).pivot() == hook and shoe.lace.end(side).free == 25 * pixel
+}
+
 test "reeling in lifts the shoe, and stops short of the hook" {
   var shoe = hanging(point(50, 32), bare)
   for _ in 0..200 { shoe.reel_in(:left, bare) }

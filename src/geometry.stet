@@ -1,5 +1,6 @@
 // Points and boxes, in whole numbers, so that lengths add up exactly and "which side of the lace is
 // this corner on?" always has one answer. x grows to the right, and y grows downward.
+part proofs/geometry
 
 // The number of units in one pixel, which is a column wide and half a row tall.
 pub const pixel = 10_000
@@ -23,14 +24,39 @@ pub fn Point.scaled(self, numerator: Int, denominator: Int) -> Point {
   Point { x: @x * numerator / denominator, y: @y * numerator / denominator }
 }
 
+// The square root, rounded down.
+spec fn root(n: Int) -> Int {
+  claim result >= 0
+  claim if n >= 0 { result * result <= n < (result + 1) * (result + 1) }
+
+  if n <= 0 { return 0 }
+  even = 2 * root(n / 4)
+  if (even + 1) * (even + 1) <= n { even + 1 } else { even }
+}
+
+// How claims measure the distance between two points. It shares nothing with the code that does.
+pub spec fn span(a: Point, b: Point) -> Int {
+  root((a.x - b.x) * (a.x - b.x) + (a.y - b.y) * (a.y - b.y))
+}
+
 // Rounded down.
-pub fn Point.length(self) -> Size { @dot(self).isqrt() }
-pub fn Point.distance(self, other: Point) -> Size { @minus(other).length() }
+pub fn Point.length(self) -> Size {
+  claim result == root(@x * @x + @y * @y)
+
+  @dot(self).isqrt()
+}
+
+pub fn Point.distance(self, other: Point) -> Size {
+  claim result == span(self, other)
+  claim result == span(other, self)
+
+  @minus(other).length()
+}
 
 expect point(1, 1).distance(point(4, 5)) == 5 * pixel
 expect point(1, 0).cross(point(0, 1)) > 0
 
-pub data Rect { left: Int, top: Int, right: Int, bottom: Int }
+pub data Rect { left: Int, top: Int, right: Int, bottom: Int } where left <= right and top <= bottom
 
 // The box with these edges, in pixels.
 pub fn rect(left: Int, top: Int, right: Int, bottom: Int) -> Rect {
@@ -50,13 +76,35 @@ pub fn Rect.nearest_point(self, to: Point) -> Point {
   Point { x: max(@left, min(to.x, @right)), y: max(@top, min(to.y, @bottom)) }
 }
 
+spec data Fraction { part: Int, whole: Int }
+
+// Whether the point that's this far along the way from `from` to `to` is in the box or on its edge.
+spec fn is_in_box_at(box: Rect, from: Point, to: Point, along: Fraction) -> Bool {
+  along.whole > 0
+    and 0 <= along.part <= along.whole
+    and (box.left - from.x) * along.whole
+      <= (to.x - from.x) * along.part
+      <= (box.right - from.x) * along.whole
+    and (box.top - from.y) * along.whole
+      <= (to.y - from.y) * along.part
+      <= (box.bottom - from.y) * along.whole
+}
+
+// Whether any point of the straight line from `from` to `to` is in the box or on its edge.
+pub spec fn touches(box: Rect, from: Point, to: Point) -> Bool {
+  any along: Fraction { is_in_box_at(box, from, to, along) }
+}
+
 // Whether the straight line between two points touches this box, even just at its edge.
 pub fn Rect.blocks(self, from: Point, to: Point) -> Bool {
+  claim result == touches(self, from, to)
+
   if max(from.x, to.x) < @left or min(from.x, to.x) > @right { return false }
   if max(from.y, to.y) < @top or min(from.y, to.y) > @bottom { return false }
 
   line = to.minus(from)
   corners = @corners()
+  proof touches_if_straddled(self, from, to)
   corners.any(corner => line.cross(corner.minus(from)) >= 0)
     and corners.any(corner => line.cross(corner.minus(from)) <= 0)
 }

@@ -3,7 +3,7 @@ import ./geometry { Point, pixel }
 import ./lace { Side }
 import ./records { Score }
 import ./room { Room, floor }
-import ./shoe { Lean, Shoe, radius }
+import ./shoe { Lean, Shoe, is_catch, radius }
 
 pub const tick_time = 10ms
 
@@ -87,6 +87,19 @@ fn Chase.throw(edit self, side: Side) {
 
 // The clock and the hand start at the first command that isn't aiming.
 pub fn Chase.obey(edit self, command: Command) {
+  // A loose end's key throws it at the target, and counts as one throw whether or not it catches.
+  // A hooked end's key lets it go. No other command counts, or changes the lace.
+  claim if command is :throw_or_let_go(side) and not (old self).is_over() {
+    hook = @shoe.lace.end(side).hook
+    if (old @shoe).is_hooked(side) {
+      hook is none and @throws == old @throws
+    } else {
+      is_catch(hook, old @shoe, side, (old self).target(), @room) and @throws == old @throws + 1
+    }
+  } else {
+    @shoe.lace == old @shoe.lace and @throws == old @throws
+  }
+
   if @is_over() { return }
   if command is not :aim_farther | :aim_nearer { @status = :running }
 

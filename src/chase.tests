@@ -1,4 +1,4 @@
-import ./geometry { point }
+import ./geometry { point, rect }
 import ./room { Puddle }
 
 const dry = Room {
@@ -65,6 +65,24 @@ test "a hook in the way takes the throw, and the aim stays where it was" {
   chase.obey(:aim_farther)
   chase.obey(:throw_or_let_go(:right))
   expect chase.shoe.lace.right.hook == point(30, 20) and chase.target() == point(40, 2)
+}
+
+fn catches(side: Side, room: Room) -> Bool {
+  var chase = Chase.new(room)
+  chase.obey(:throw_or_let_go(side))
+  expect chase.throws == 1 and not chase.shoe.is_hooked(side.other())
+  chase.shoe.is_hooked(side)
+}
+
+test "a key's throw reaches 52 pixels, and is stopped by furniture" {
+  side = each(Side.all)
+  expect catches(side, Room { ..dry, hooks: [point(72, 38)] })
+  expect not catches(side, Room { ..dry, hooks: [point(73, 38)] })
+  expect not catches(side, Room {
+    ..dry,
+    hooks: [point(72, 38)],
+    furniture: [rect(40, 30, 42, 40)],
+  })
 }
 
 test "the aim moves on after a catch, or when its hook is left behind" {

@@ -52,6 +52,9 @@ pub fn Lace.end(self, side: Side) -> read End {
 // The point that the shoe swings around, or none if this end is loose.
 pub fn End.pivot(self) -> Point? { @wraps.last()?.at else @hook }
 
+// The lace on this side of the eyelets, whether it's free or wrapped.
+pub spec fn share(end: End) -> Int { end.free + end.wraps.sum(wrap => wrap.length) }
+
 // Slides lace through the eyelets, so that `side` gets longer.
 pub fn Lace.pay_out(edit self, side: Side, amount: Length) {
   require amount <= @end(side.other()).free

@@ -1,9 +1,9 @@
 // How the shoe runs, falls and swings. Time goes in ticks of 10 ms, so a speed of 100 is one pixel
 // a second, and an acceleration of 1 is one pixel a second each second.
-import ./geometry { Disc, Point, nearest_within, pixel }
-import ./lace { End, Lace, Length, Side }
+import ./geometry { Disc, Point, nearest_within, pixel, span }
+import ./lace { End, Lace, Length, Side, lace_length, share }
 import ./room { Room }
-import ./throwing { Throw }
+import ./throwing { Throw, is_first_hook }
 import ./wrapping { Move, follow }
 
 // The shoe collides as a ball.
@@ -63,8 +63,24 @@ fn slack(end: End, at: Point) -> Length {
   Length(max(end.free - max(in_use, shortest_end), 0))
 }
 
+// The lace that an end can't give up: its wraps, and enough to get from the last of them to the
+// shoe. That's at least four pixels, if it has them.
+pub spec fn needed(end: End, at: Point) -> Int {
+  hanging_by = if end.pivot() is some(pivot) { span(at, pivot) } else { 0 }
+  share(end) - end.free + min(end.free, max(hanging_by, 4 * pixel))
+}
+
+// Whether `caught` is what a throw from the shoe comes to first, among all the room's hooks and
+// furniture, with all the lace that the other end doesn't need.
+pub spec fn is_catch(caught: Point?, shoe: Shoe, side: Side, toward: Point, room: Room) -> Bool {
+  reach = lace_length - needed(shoe.lace.end(side.other()), shoe.at)
+  is_first_hook(caught, shoe.at, toward, reach, room.hooks, room.furniture)
+}
+
 // The hook that a loose end would catch. A throw drags the other end's slack along with it.
 pub fn Shoe.would_catch(self, side: Side, toward: Point, room: Room) -> Point? {
+  claim if not @is_hooked(side) { is_catch(result, self, side, toward, room) }
+
   reach = @lace.end(side).free + slack(@lace.end(side.other()), @at)
   Throw { from: @at, toward, reach }.first_hook(room.hooks, room.furniture)
 }
@@ -74,7 +90,14 @@ pub fn Shoe.would_catch(self, side: Side, toward: Point, room: Room) -> Point? {
 pub fn Shoe.throw(edit self, side: Side, toward: Point, room: Room) -> Point? {
   require not @is_hooked(side)
   claim result == (old self).would_catch(side, toward, room)
+  claim is_catch(result, old self, side, toward, room)
   claim @lace.end(side).hook == result
+
+  // A catch leaves the end taut, and a miss changes nothing.
+  claim match result {
+    some(hook) => @lace.end(side).free <= max(span(@at, hook), 4 * pixel)
+    none => self == old self
+  }
 
   hook = try @would_catch(side, toward, room)
   @lace.pay_out(side, slack(@lace.end(side.other()), @at))

@@ -1,5 +1,5 @@
 // Which hook a throw catches.
-import ./geometry { Point, Rect, pixel }
+import ./geometry { Point, Rect, pixel, span, touches }
 
 // How close the tip has to pass to a hook.
 const catch_radius = 2 * pixel
@@ -7,8 +7,46 @@ const catch_radius = 2 * pixel
 // A throw flies straight from `from` through `toward`, until it has used `reach` of lace.
 pub data Throw { from: Point, toward: Point, reach: Int }
 
+// The rule for a throw's path. It's kept apart from the code, so that one slip can't change both.
+pub spec fn is_on_path(
+  hook: Point,
+  from: Point,
+  toward: Point,
+  reach: Int,
+  furniture: [Rect],
+) -> Bool {
+  (aim_x, aim_y) = (toward.x - from.x, toward.y - from.y)
+  (x, y) = (hook.x - from.x, hook.y - from.y)
+  is_ahead = aim_x * x + aim_y * y > 0
+  width = 2 * pixel * span(toward, from)
+  is_near_line = -width <= aim_x * y - aim_y * x <= width
+  is_ahead
+    and is_near_line
+    and span(hook, from) <= reach
+    and every piece in furniture { not touches(piece, from, hook) }
+}
+
+// Whether `caught` is the nearest hook on the path, or is none because the path has no hooks.
+pub spec fn is_first_hook(
+  caught: Point?,
+  from: Point,
+  toward: Point,
+  reach: Int,
+  hooks: [Point],
+  furniture: [Rect],
+) -> Bool {
+  first = caught
+    else return every hook in hooks { not is_on_path(hook, from, toward, reach, furniture) }
+
+  hooks.has(first) and is_on_path(first, from, toward, reach, furniture) and every hook in hooks {
+    if is_on_path(hook, from, toward, reach, furniture) { span(first, from) <= span(hook, from) }
+  }
+}
+
 // Whether the hook is along the throw's path: ahead, near the line, in reach and not hidden.
 fn Throw.passes(self, hook: Point, furniture: [Rect]) -> Bool {
+  claim result == is_on_path(hook, @from, @toward, @reach, furniture)
+
   line = @toward.minus(@from)
   offset = hook.minus(@from)
   line.dot(offset) > 0
@@ -18,13 +56,7 @@ fn Throw.passes(self, hook: Point, furniture: [Rect]) -> Bool {
 }
 
 pub fn Throw.first_hook(self, hooks: [Point], furniture: [Rect]) -> Point? {
-  claim (result is none) == every hook in hooks { not @passes(hook, furniture) }
-  claim if result is some(caught) { hooks.has(caught) and @passes(caught, furniture) }
-  claim if result is some(caught) {
-    every hook in hooks {
-      if @passes(hook, furniture) { caught.distance(@from) <= hook.distance(@from) }
-    }
-  }
+  claim is_first_hook(result, @from, @toward, @reach, hooks, furniture)
 
   // A throw never catches something that's out of reach, or behind the thrower.
   claim if result is some(caught) {
@@ -36,12 +68,7 @@ pub fn Throw.first_hook(self, hooks: [Point], furniture: [Rect]) -> Point? {
 
   var first: Point? = none
   for at, hook in hooks {
-    invariant match first {
-      none => every seen in hooks[..at] { not @passes(seen, furniture) }
-      some(best) => hooks.has(best) and @passes(best, furniture) and every seen in hooks[..at] {
-        if @passes(seen, furniture) { best.distance(@from) <= seen.distance(@from) }
-      }
-    }
+    invariant is_first_hook(first, @from, @toward, @reach, hooks[..at], furniture)
 
     if not @passes(hook, furniture) { continue }
     if first is some(best) and best.distance(@from) <= hook.distance(@from) { continue }

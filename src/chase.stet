@@ -1,6 +1,6 @@
 // One attempt at one room: the shoe, the hand behind it, and what the player asks for.
 import ./geometry { Point, pixel }
-import ./lace { Side }
+import ./lace { Side, continues, has_same_hooks }
 import ./records { Score }
 import ./room { Room, floor }
 import ./shoe { Lean, Shoe, is_catch, radius }
@@ -50,6 +50,11 @@ pub type Chase {
   reel_until: Size = 0,
   newest_catch: Side = :left,
 }
+  // Wraps come undone in reverse order over the whole chase, since it never gets another lace.
+  claim every method { continues(old @shoe.lace, @shoe.lace) }
+
+  // Only a command catches or lets go of a hook.
+  claim every pub method except [obey] { has_same_hooks(old @shoe.lace, @shoe.lace) }
 
 pub fn Chase.new(room: Room) -> Chase {
   hand = Point { x: room.start.x - head_start, y: room.start.y }
@@ -98,6 +103,12 @@ pub fn Chase.obey(edit self, command: Command) {
     }
   } else {
     @shoe.lace == old @shoe.lace and @throws == old @throws
+  }
+
+  // One end's key leaves the other's hook and wraps alone.
+  claim if command is :throw_or_let_go(side) {
+    (was, now) = ((old @shoe).lace.end(side.other()), @shoe.lace.end(side.other()))
+    now.hook == was.hook and now.wraps == was.wraps
   }
 
   if @is_over() { return }

@@ -19,7 +19,15 @@ pub data Wrap { at: Point, heading: Point, turn: Turn, length: Length }
 // `free` is the part between the shoe and the newest wrap, or the tip if there are no wraps.
 pub data End { free: Length, hook: Point? = none, wraps: List<Wrap> = [] }
 
-pub type Lace { pub readonly left: End, pub readonly right: End }
+type Event = made(Wrap) | undone(Wrap)
+
+// An end's history has every wrap that it has made or undone, in order.
+pub type Lace {
+  pub readonly left: End,
+  pub readonly right: End,
+  left_history: ProofOnly<List<Event>> = proof_only([]),
+  right_history: ProofOnly<List<Event>> = proof_only([]),
+}
   // The two free ends and the wrapped parts always add up to the same length.
   claim @left.free
       + @left.wraps.sum(wrap => wrap.length)
@@ -31,14 +39,43 @@ pub type Lace { pub readonly left: End, pub readonly right: End }
   claim if @left.hook is none { @left.wraps.is_empty() }
   claim if @right.hook is none { @right.wraps.is_empty() }
 
+  // Each wrap that has ever come undone was the newest that its end had at the time.
+  claim leads_to(@left_history, @left.wraps) and leads_to(@right_history, @right.wraps)
+  claim every method { continues(old self, self) }
+
   // Wraps are only ever added or removed at the newest end of the list.
   claim every method {
     is_stack_change(old @left.wraps, @left.wraps)
       and is_stack_change(old @right.wraps, @right.wraps)
   }
 
+// Two laces are equal if they lie the same way, however they got there.
+pub Lace is Equal {
+  fn equals(self, other: Lace) -> Bool { @left == other.left and @right == other.right }
+}
+
 spec fn is_stack_change(before: [Wrap], after: [Wrap]) -> Bool {
   every i in 0..min(before.size, after.size) { before[i] == after[i] }
+}
+
+// Whether these events leave just these wraps, when they start from none and undo only the newest.
+spec fn leads_to(history: [Event], wraps: [Wrap]) -> Bool {
+  latest = history.last() else return wraps.is_empty()
+  earlier = history[..history.size - 1]
+  match latest {
+    :made(wrap) => wraps.last() == wrap and leads_to(earlier, wraps[..wraps.size - 1])
+    :undone(wrap) => leads_to(earlier, wraps + [wrap])
+  }
+}
+
+// Whether `after` is the same lace at a later time, and not a new one or a copy from the past.
+pub spec fn continues(before: Lace, after: Lace) -> Bool {
+  before.left_history.is_prefix_of(after.left_history)
+    and before.right_history.is_prefix_of(after.right_history)
+}
+
+pub spec fn has_same_hooks(before: Lace, after: Lace) -> Bool {
+  before.left.hook == after.left.hook and before.right.hook == after.right.hook
 }
 
 pub fn Lace.new() -> Lace {
@@ -86,6 +123,9 @@ pub fn Lace.wrap(edit self, side: Side, wrap: Wrap) {
   edit end = if side is :left { @left } else { @right }
   end.free -= wrap.length
   end.wraps.push(wrap)
+
+  edit history = if side is :left { @left_history } else { @right_history }
+  history = proof_only(history + [:made(wrap)])
 }
 
 // Undoes the newest wrap, and returns it.
@@ -98,6 +138,9 @@ pub fn Lace.unwrap(edit self, side: Side) -> Wrap {
   edit end = if side is :left { @left } else { @right }
   wrap = end.wraps.pop() else panic("there's a wrap")
   end.free += wrap.length
+
+  edit history = if side is :left { @left_history } else { @right_history }
+  history = proof_only(history + [:undone(wrap)])
   wrap
 }
 

@@ -1,7 +1,7 @@
 // How the shoe runs, falls and swings. Time goes in ticks of 10 ms, so a speed of 100 is one pixel
 // a second, and an acceleration of 1 is one pixel a second each second.
 import ./geometry { Disc, Point, nearest_within, pixel, span }
-import ./lace { End, Lace, Length, Side, lace_length, share }
+import ./lace { End, Lace, Length, Side, continues, has_same_hooks, lace_length, share }
 import ./room { Room }
 import ./throwing { Throw, is_first_hook }
 import ./wrapping { Move, follow }
@@ -40,6 +40,12 @@ pub type Shoe {
   // The lace never stretches: the shoe is never farther from a pivot than that end's free length.
   claim if @lace.left.pivot() is some(pivot) { @at.distance(pivot) <= @lace.left.free }
   claim if @lace.right.pivot() is some(pivot) { @at.distance(pivot) <= @lace.right.free }
+
+  // It keeps one lace, so the order of that lace's wraps holds from each move to the next.
+  claim every pub method { continues(old @lace, @lace) }
+
+  // A hook stays held until it's let go.
+  claim every pub method except [throw, let_go] { has_same_hooks(old @lace, @lace) }
 
 pub fn Shoe.new(at: Point) -> Shoe { Shoe { at } }
 
@@ -92,6 +98,7 @@ pub fn Shoe.throw(edit self, side: Side, toward: Point, room: Room) -> Point? {
   claim result == (old self).would_catch(side, toward, room)
   claim is_catch(result, old self, side, toward, room)
   claim @lace.end(side).hook == result
+  claim @lace.end(side.other()).hook == (old @lace).end(side.other()).hook
 
   // A catch leaves the end taut, and a miss changes nothing.
   claim match result {
@@ -106,7 +113,11 @@ pub fn Shoe.throw(edit self, side: Side, toward: Point, room: Room) -> Point? {
   hook
 }
 
-pub fn Shoe.let_go(edit self, side: Side) { @lace.let_go(side) }
+pub fn Shoe.let_go(edit self, side: Side) {
+  claim not @is_hooked(side) and @lace.end(side.other()) == (old @lace).end(side.other())
+
+  @lace.let_go(side)
+}
 
 pub fn Shoe.hop(edit self, room: Room) {
   if @is_standing(room) { @velocity.y = -hop_speed }
@@ -115,6 +126,9 @@ pub fn Shoe.hop(edit self, room: Room) {
 // Moves as near to `target` as the room and `lace` allow, and takes that lace, with its new wraps.
 // If there's no such place close by, nothing changes.
 fn Shoe.settle(edit self, take lace: Lace, target: Point, room: Room) {
+  proved require continues(@lace, lace) and has_same_hooks(@lace, lace)
+  claim continues(old @lace, @lace) and has_same_hooks(old @lace, @lace)
+
   snags = room.snags()
   var from = @at, wanted = target
   for _ in 0..settling_rounds {

@@ -4,7 +4,7 @@
 // that runs from the pivot through the snag, somewhere beyond it. It leaves the snag again when the
 // shoe crosses back over the very same line, which the wrap remembers.
 import ./geometry { Point, pixel }
-import ./lace { End, Lace, Length, Side, Turn, Wrap }
+import ./lace { End, Lace, Length, Side, Turn, Wrap, continues, has_same_hooks }
 
 // Something that a lace can bend around: a corner of furniture, or a hook.
 pub data Snag { at: Point, is_hook: Bool = false }
@@ -70,6 +70,9 @@ fn next_contact(end: End, move: Move, snags: [Snag], since: Int, done: [Point]) 
 // Updates one end's wraps for a short, straight move of the shoe. Returns false if there isn't
 // enough lace to go around something, and then the lace is only partly updated.
 pub fn follow(edit lace: Lace, side: Side, move: Move, snags: [Snag]) -> Bool {
+  claim continues(old lace, lace) and has_same_hooks(old lace, lace)
+  claim lace.end(side.other()) == (old lace).end(side.other())
+
   var since = 0, done = List<Point>()
   while next_contact(lace.end(side), move, snags, since, done) is some(contact) {
     if contact.is_leaving {

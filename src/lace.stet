@@ -1,6 +1,6 @@
 // The one lace, which slides through the shoe's eyelets. This module only keeps the accounts, and
 // is the only one that can change them.
-import ./geometry { Point, pixel }
+import ./geometry { Point, pixel, span }
 
 pub const lace_length = 56 * pixel
 
@@ -39,6 +39,9 @@ pub type Lace {
   claim if @left.hook is none { @left.wraps.is_empty() }
   claim if @right.hook is none { @right.wraps.is_empty() }
 
+  // The accounts are true: a wrap ties up just the lace between it and the bend or hook before it.
+  claim is_measured(@left) and is_measured(@right)
+
   // Each wrap that has ever come undone was the newest that its end had at the time.
   claim leads_to(@left_history, @left.wraps) and leads_to(@right_history, @right.wraps)
   claim every method { continues(old self, self) }
@@ -52,6 +55,13 @@ pub type Lace {
 // Two laces are equal if they lie the same way, however they got there.
 pub Lace is Equal {
   fn equals(self, other: Lace) -> Bool { @left == other.left and @right == other.right }
+}
+
+spec fn is_measured(end: End) -> Bool {
+  hook = end.hook else return true
+  every i, wrap in end.wraps {
+    wrap.length == span(wrap.at, if i == 0 { hook } else { end.wraps[i - 1].at })
+  }
 }
 
 spec fn is_stack_change(before: [Wrap], after: [Wrap]) -> Bool {
@@ -116,6 +126,7 @@ pub fn Lace.attach(edit self, side: Side, hook: Point) {
 // A wrap shortens the free part, which is what tightens the swing.
 pub fn Lace.wrap(edit self, side: Side, wrap: Wrap) {
   require @end(side).hook is not none, wrap.length <= @end(side).free
+  proved require @end(side).pivot() is some(pivot) and wrap.length == span(wrap.at, pivot)
   claim @end(side).wraps == (old @end(side)).wraps + [wrap]
   claim @end(side).free == (old @end(side)).free - wrap.length
   claim @end(side.other()) == old @end(side.other())

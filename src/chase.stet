@@ -1,9 +1,9 @@
 // One attempt at one room: the shoe, the hand behind it, and what the player asks for.
 import ./geometry { Point, pixel }
-import ./lace { Side, continues, has_same_hooks }
+import ./lace { Side, continues, has_same_hooks, share }
 import ./records { Score }
 import ./room { Room, floor }
-import ./shoe { Lean, Shoe, is_catch, radius }
+import ./shoe { Lean, Shoe, has_room_for_shoe, is_catch, radius }
 
 pub const tick_time = 10ms
 
@@ -50,6 +50,9 @@ pub type Chase {
   reel_until: Size = 0,
   newest_catch: Side = :left,
 }
+  // Once it has left its starting place, the shoe is never in a wall or in furniture.
+  claim @shoe.at == @room.start or has_room_for_shoe(@room, @shoe.at)
+
   // Wraps come undone in reverse order over the whole chase, since it never gets another lace.
   claim every method { continues(old @shoe.lace, @shoe.lace) }
 
@@ -154,6 +157,14 @@ fn Chase.judge(self) -> Status {
 }
 
 pub fn Chase.tick(edit self) {
+  // The lace only slides during a press of W or S, and only the way that the key asks.
+  claim if old @ticks < old @reel_until and (old self).lead() is some(lead) {
+    (was, now) = (share((old @shoe).lace.end(lead)), share(@shoe.lace.end(lead)))
+    if old @is_reeling_in { now <= was } else { now >= was }
+  } else {
+    share(@shoe.lace.left) == share(old @shoe.lace.left)
+  }
+
   if @status is not :running { return }
 
   @move_shoe()

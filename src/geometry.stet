@@ -72,7 +72,18 @@ pub fn Rect.corners(self) -> [Point; 4] {
   ]
 }
 
+pub spec fn Rect.covers(self, place: Point) -> Bool {
+  @left <= place.x <= @right and @top <= place.y <= @bottom
+}
+
 pub fn Rect.nearest_point(self, to: Point) -> Point {
+  claim @covers(result)
+  claim every place: Point {
+    if @covers(place) { span(result, to) <= span(place, to) }
+  } by {
+    span_grows(result, place, to)
+  }
+
   Point { x: max(@left, min(to.x, @right)), y: max(@top, min(to.y, @bottom)) }
 }
 

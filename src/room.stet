@@ -1,5 +1,5 @@
 // A room, seen from the side. The shoe starts at the left, and the door is at the right.
-import ./geometry { Point, Rect, pixel }
+import ./geometry { Point, Rect, pixel, span }
 import ./picture { Rgb }
 import ./wrapping { Snag }
 
@@ -75,8 +75,19 @@ pub fn Room.push_clear(self, center: Point, radius: Int) -> Point {
   moved
 }
 
+// Whether every wall, and every point of every piece of furniture, is at least `gap` from `center`.
+pub spec fn Room.is_clear(self, center: Point, gap: Int) -> Bool {
+  gap <= center.x <= @width - gap and gap <= center.y <= floor - gap and every piece in @furniture {
+    every place: Point {
+      if piece.covers(place) { span(place, center) >= gap }
+    }
+  }
+}
+
 // Whether a ball fits here without overlapping a wall or any furniture.
 pub fn Room.fits(self, center: Point, radius: Int) -> Bool {
+  claim result == @is_clear(center, radius)
+
   radius <= center.x <= @width - radius
     and radius <= center.y <= floor - radius
     and @furniture.all(piece => piece.nearest_point(center).distance(center) >= radius)

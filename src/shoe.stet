@@ -41,6 +41,12 @@ pub type Shoe {
   claim if @lace.left.pivot() is some(pivot) { @at.distance(pivot) <= @lace.left.free }
   claim if @lace.right.pivot() is some(pivot) { @at.distance(pivot) <= @lace.right.free }
 
+  // Neither end is ever lost through the eyelets.
+  claim share(@lace.left) >= 4 * pixel and share(@lace.right) >= 4 * pixel
+
+  // Only reeling and throwing slide the lace through them.
+  claim every pub method except [throw, reel_in] { share(@lace.left) == share(old @lace.left) }
+
   // It keeps one lace, so the order of that lace's wraps holds from each move to the next.
   claim every pub method { continues(old @lace, @lace) }
 
@@ -102,8 +108,8 @@ pub fn Shoe.throw(edit self, side: Side, toward: Point, room: Room) -> Point? {
 
   // A catch leaves the end taut, and a miss changes nothing.
   claim match result {
-    some(hook) => @lace.end(side).free <= max(span(@at, hook), 4 * pixel)
-    none => self == old self
+    some(hook) => @lace.end(side).free == max(span(@at, hook), 4 * pixel)
+    none => identical(self, old self)
   }
 
   hook = try @would_catch(side, toward, room)
@@ -123,21 +129,38 @@ pub fn Shoe.hop(edit self, room: Room) {
   if @is_standing(room) { @velocity.y = -hop_speed }
 }
 
+// The shoe stays where it is, or goes two pixels at most, to a place where it fits. It's about four
+// pixels wide, so that can't take it through anything.
+pub spec fn is_safe_move(from: Point, to: Point, room: Room) -> Bool {
+  to == from or (span(to, from) <= 2 * pixel and has_room_for_shoe(room, to))
+}
+
+pub spec fn has_room_for_shoe(room: Room, at: Point) -> Bool {
+  room.is_clear(at, 2 * pixel - pixel / 20)
+}
+
 // Moves as near to `target` as the room and `lace` allow, and takes that lace, with its new wraps.
 // If there's no such place close by, nothing changes.
 fn Shoe.settle(edit self, take lace: Lace, target: Point, room: Room) {
   proved require continues(@lace, lace) and has_same_hooks(@lace, lace)
+  proved require share(lace.left) >= 4 * pixel and share(lace.right) >= 4 * pixel
   claim continues(old @lace, @lace) and has_same_hooks(old @lace, @lace)
+  claim share(@lace.left) == share((old lace).left) or identical(self, old self)
+  claim is_safe_move(old @at, @at, room)
 
   snags = room.snags()
   var from = @at, wanted = target
   for _ in 0..settling_rounds {
+    invariant share(lace.left) == share((old lace).left)
+
     to = nearest_within(leash(lace.left), leash(lace.right), room.push_clear(wanted, radius))
       else return
 
     // A longer move could jump over something thin.
     if to.distance(@at) > radius { return }
     for side in Side.all {
+      invariant share(lace.left) == share((old lace).left)
+
       if not follow(edit lace, side, Move { from, to }, snags) { return }
     }
 
@@ -153,6 +176,16 @@ fn Shoe.settle(edit self, take lace: Lace, target: Point, room: Room) {
 
 // Reels in one end for a tick, and pays out the other. That stops if the shoe would jam.
 pub fn Shoe.reel_in(edit self, side: Side, room: Room) {
+  // The end gives up a tick's worth, or all but its last four pixels, and the other end gets it.
+  claim identical(self, old self) or {
+    amount = min((old @lace).end(side).free - 4 * pixel, reel_speed)
+    amount > 0
+      and share(@lace.end(side)) == share((old @lace).end(side)) - amount
+      and share(@lace.end(side.other())) == share((old @lace).end(side.other())) + amount
+  }
+
+  claim is_safe_move(old @at, @at, room)
+
   spare = @lace.end(side).free - shortest_end
   if spare <= 0 { return }
 
@@ -172,6 +205,8 @@ fn Shoe.effort(self, lean: Lean, room: Room) -> Int {
 }
 
 pub fn Shoe.tick(edit self, lean: Lean, room: Room) {
+  claim is_safe_move(old @at, @at, room)
+
   var stride = @velocity.plus(Point { x: @effort(lean, room), y: gravity })
   if stride.length() > top_speed { stride = stride.scaled(top_speed, stride.length()) }
 

@@ -4,7 +4,7 @@
 // that runs from the pivot through the snag, somewhere beyond it. It leaves the snag again when the
 // shoe crosses back over the very same line, which the wrap remembers.
 import ./geometry { Point, pixel, span }
-import ./lace { End, Lace, Length, Side, Turn, Wrap, continues, has_same_hooks }
+import ./lace { End, Lace, Length, Side, Turn, Wrap, continues, has_same_hooks, share }
 
 // Something that a lace can bend around: a corner of furniture, or a hook.
 pub data Snag { at: Point, is_hook: Bool = false }
@@ -149,6 +149,7 @@ fn next_contact(end: End, move: Move, snags: [Snag], since: Int, done: [Point]) 
 // enough lace to go around something, and then the lace is only partly updated.
 pub fn follow(edit lace: Lace, side: Side, move: Move, snags: [Snag]) -> Bool {
   claim continues(old lace, lace) and has_same_hooks(old lace, lace)
+  claim share(lace.end(side)) == share((old lace).end(side))
   claim lace.end(side.other()) == (old lace).end(side.other())
 
   // A wrap is only made where the lace meets a snag, and only undone by a move back over its line.

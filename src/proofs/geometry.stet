@@ -1,4 +1,4 @@
-// Why `Rect.blocks` only says yes if the line really touches the box.
+// Lemmas for the claims of `Rect.blocks` and `Rect.nearest_point`.
 part of geometry
 
 // This is positive if (x, y) is clockwise from the line.
@@ -70,4 +70,20 @@ proof fn touches_if_straddled(box: Rect, from: Point, to: Point) {
     enters(x, y, left, top, right, bottom)
     prove is_in_box_at(box, from, to, entry(x, y, left, top))
   }
+}
+
+// A point that's no nearer in either direction is no nearer.
+proof fn span_grows(near: Point, far: Point, to: Point) {
+  require (near.x - to.x).abs() <= (far.x - to.x).abs(),
+    (near.y - to.y).abs() <= (far.y - to.y).abs()
+  claim span(near, to) <= span(far, to)
+
+  square_grows(near.x - to.x, far.x - to.x)
+  square_grows(near.y - to.y, far.y - to.y)
+  if span(near, to) > span(far, to) { square_grows(span(far, to) + 1, span(near, to)) }
+}
+
+proof fn square_grows(a: Int, b: Int) {
+  require a.abs() <= b.abs()
+  claim a * a <= b * b
 }

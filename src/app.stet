@@ -1,7 +1,7 @@
 // The state of the whole program. This module knows nothing about the terminal.
 import ./chase { Chase, Command }
 import ./house
-import ./records { Records, Score }
+import ./records { Records, Score, has_added }
 
 pub type RoomNumber = Int where 0 <= it < house.rooms.size
 
@@ -14,9 +14,51 @@ pub type App {
   pub readonly selected: RoomNumber,
   pub readonly attempt: Attempt? = none,
 }
+  // The records change only at the moment of an escape, and every escape is recorded.
+  claim every method { is_fairly_recorded(old self, self) }
+
+  // A chase is only ever replaced by a fresh one, in the room that's selected.
+  claim every method except [obey, tick] {
+    if @attempt is some(now) {
+      (old @attempt is some(was) and identical(now.chase, was.chase))
+        or (now.chase.is_fresh() and identical(now.chase.room, house.rooms[@selected]))
+    }
+  }
+
+// If a chase that was running has now escaped, its own time and throws have gone to its own room.
+// Otherwise the records are as they were.
+spec fn is_fairly_recorded(before: App, after: App) -> Bool {
+  if before.attempt is some(was)
+      and was.chase.status is :running
+      and after.attempt is some(now)
+      and now.chase.status is :escaped {
+    has_added(
+      before.records,
+      after.records,
+      was.chase.room.name,
+      10 * now.chase.ticks,
+      now.chase.throws,
+    )
+  } else {
+    identical(after.records, before.records)
+  }
+}
+
+// The chase as it is after a command, or after a tick.
+fn after_command(take chase: Chase, command: Command) -> Chase {
+  chase.obey(command)
+  chase
+}
+
+fn after_tick(take chase: Chase) -> Chase {
+  chase.tick()
+  chase
+}
 
 // Selects the first room that hasn't been escaped yet.
 pub fn App.new(take records: Records) -> App {
+  claim identical(result.records, records) and result.attempt is none
+
   selected = house.rooms.find_where(room => not records.rooms.has(room.name)) else 0
   App { records, selected }
 }
@@ -57,12 +99,26 @@ pub fn App.toggle_pause(edit self) {
 }
 
 pub fn App.obey(edit self, command: Command) {
+  // Commands reach the chase, unless it's paused.
+  claim match old @attempt {
+    some(was) if not was.is_paused =>
+      @attempt is some(now) and identical(now.chase, after_command(was.chase, command))
+    else => identical(self, old self)
+  }
+
   if edit @attempt is some(attempt) and not attempt.is_paused { attempt.chase.obey(command) }
 }
 
 pub fn App.tick(edit self) {
   // Only an escape changes the records.
   claim @attempt?.chase.status == :escaped or identical(@records, old @records)
+
+  // The chase moves on by one tick, unless it's paused.
+  claim match old @attempt {
+    some(was) if not was.is_paused =>
+      @attempt is some(now) and identical(now.chase, after_tick(was.chase))
+    else => identical(self, old self)
+  }
 
   if not @is_moving() { return }
   edit attempt = @attempt else panic("something is moving")

@@ -53,13 +53,41 @@ pub type Chase {
   // Once it has left its starting place, the shoe is never in a wall or in furniture.
   claim @shoe.at == @room.start or has_room_for_shoe(@room, @shoe.at)
 
+  // An escape means that the shoe is in the doorway, which is the last ten pixels of the room.
+  claim if @status is :escaped { @shoe.at.x >= @room.width - 10 * pixel }
+
+  // A chase stays in its room, and nothing changes it once it's over.
+  claim every method { identical(@room, old @room) }
+  claim every pub method {
+    if (old self).is_over() { identical(self, old self) }
+  }
+
+  // The shoe only moves, and a chase only ends, while the clock runs.
+  claim every pub method except [tick] {
+    @shoe.at == old @shoe.at and @ticks == old @ticks and @is_over() == (old self).is_over()
+  }
+
+  // Only a command counts as a throw.
+  claim every pub method except [obey] { @throws == old @throws }
+
   // Wraps come undone in reverse order over the whole chase, since it never gets another lace.
   claim every method { continues(old @shoe.lace, @shoe.lace) }
 
   // Only a command catches or lets go of a hook.
   claim every pub method except [obey] { has_same_hooks(old @shoe.lace, @shoe.lace) }
 
+pub spec fn Chase.is_fresh(self) -> Bool {
+  @status is :ready
+    and @ticks == 0
+    and @throws == 0
+    and @shoe.at == @room.start
+    and @shoe.lace.left.hook is none
+    and @shoe.lace.right.hook is none
+}
+
 pub fn Chase.new(room: Room) -> Chase {
+  claim identical(result.room, room) and result.is_fresh()
+
   hand = Point { x: room.start.x - head_start, y: room.start.y }
   Chase { room, shoe: Shoe.new(room.start), hand }
 }
@@ -67,7 +95,9 @@ pub fn Chase.new(room: Room) -> Chase {
 pub fn Chase.is_over(self) -> Bool { @status is :escaped | :soaked | :grabbed }
 
 pub fn Chase.score(self) -> Score {
-  Score { milliseconds: Size((tick_time * @ticks).ms()), throws: @throws }
+  claim result.milliseconds == 10 * @ticks and result.throws == @throws
+
+  Score { milliseconds: Size(tick_time.ms() * @ticks), throws: @throws }
 }
 
 // The hook that throws are aimed at.
@@ -129,6 +159,8 @@ pub fn Chase.obey(edit self, command: Command) {
 }
 
 fn Chase.move_shoe(edit self) {
+  proved require @status is :running
+
   mark = @target().x + aim_lag
   was_short_of_mark = @shoe.at.x < mark
 
@@ -157,6 +189,13 @@ fn Chase.judge(self) -> Status {
 }
 
 pub fn Chase.tick(edit self) {
+  // Each tick of a running chase is on the clock, and reaching the door is always an escape.
+  claim if old @status is :running {
+    @ticks == old @ticks + 1 and (@status is :escaped) == (@shoe.at.x >= @room.width - 10 * pixel)
+  } else {
+    identical(self, old self)
+  }
+
   // The lace only slides during a press of W or S, and only the way that the key asks.
   claim if old @ticks < old @reel_until and (old self).lead() is some(lead) {
     (was, now) = (share((old @shoe).lace.end(lead)), share(@shoe.lace.end(lead)))

@@ -43,6 +43,11 @@ test "the shoe starts on solid ground, and every hook is in the open" {
   expect room.hooks.all(at => room.fits(at, pixel)) and room.hooks.map(at => at.x).is_sorted()
 }
 
+test "each room has a name of its own to keep its records under, as in earlier saves" {
+  expect rooms.map(room => room.name)
+    == ["Bedroom", "Landing", "Bathroom", "Dining room", "Kitchen", "Porch"]
+}
+
 fn inside(piece: Rect) -> Rect {
   Rect {
     left: piece.left + 1,

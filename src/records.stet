@@ -17,18 +17,29 @@ pub Records is Json { is_saved = true }
 
 pub fn Records.new() -> Records { Records {} }
 
-pub fn Records.add(edit self, room: Str, score: Score) {
-  claim @rooms.get(room) == match (old @rooms).get(room) {
-    none => score
-    some(was) => Score {
-      milliseconds: min(was.milliseconds, score.milliseconds),
-      throws: min(was.throws, score.throws),
-    }
+// Whether `after` has the better time and the better count of throws for this room, and is
+// otherwise the same as `before`.
+pub spec fn has_added(
+  before: Records,
+  after: Records,
+  room: Str,
+  milliseconds: Int,
+  throws: Int,
+) -> Bool {
+  now = after.rooms.get(room) else return false
+  is_best = match before.rooms.get(room) {
+    none => now.milliseconds == milliseconds and now.throws == throws
+    some(was) => now.milliseconds == min(was.milliseconds, milliseconds)
+      and now.throws == min(was.throws, throws)
   }
 
-  claim every other: Text {
-    if other != room { @rooms.get(other) == (old @rooms).get(other) }
+  is_best and every other: Text {
+    if other != room { after.rooms.get(other) == before.rooms.get(other) }
   }
+}
+
+pub fn Records.add(edit self, room: Str, score: Score) {
+  claim has_added(old self, self, room, score.milliseconds, score.throws)
 
   edit best = @rooms.get_or_insert(room, score)
   if score.milliseconds < best.milliseconds { best.milliseconds = score.milliseconds }

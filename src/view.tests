@@ -72,6 +72,15 @@ test "an escape sets the room's records, and Enter goes on to the next room" {
   expect player.play("\r").contains("Landing  ")
 }
 
+test "a chase that's given up sets no record" {
+  var player = Player {}
+  _ = player.play("\rd", frames: 10)
+  _ = player.play(each("", "p"))
+  _ = player.play(each("\x1b", "r", "qq"), frames: 10)
+  expect player.session.has_quit() or player.app.attempt?.chase.status is none | some(:ready)
+  expect player.app.records == Records.new()
+}
+
 test "the banner says which record was beaten" {
   var records = Records.new()
   records.add("Bedroom", Score { milliseconds: 60_000, throws: 2 })

@@ -11,6 +11,10 @@ import ./record_file
 import ./records { Records }
 import ./view
 
+// A score only gets into the records from a tick of the game, and they're only written by a save.
+claim never uses Records.add except [App.tick, record_file.save]
+claim never uses files except [files.read, record_file.save]
+
 // Swing a fleeing shoe through a house by its laces.
 data Options is cli.Cli {}
 
@@ -22,6 +26,11 @@ const time_to_stop = 5s
 type State { app: App, saved: Records, warning: Text? = none }
 
 fn save_changes(folder: Path, edit state: State) {
+  // It's the game's own records that are saved, and they only count as saved once they have been.
+  claim before record_file.save(_, records) { identical(records, old state.app.records) }
+  claim identical(state.app, old state.app)
+  claim identical(state.saved, old state.saved) or record_file.save returned _
+
   if state.app.records == state.saved { return }
   record_file.save(folder, state.app.records)
   (state.saved, state.warning) = (state.app.records, none)
@@ -39,6 +48,9 @@ fn autosave(folder: Path, edit state: State) {
 
 // Takes over the terminal, runs the view until it ends, and then puts the terminal back.
 fn run_on_screen(folder: Path, edit state: State) -> ui.Ending {
+  // The view can't start over with other records.
+  claim never uses App.new
+
   options = ui.Options { uses_mouse: false, uses_alt: false }
   (ending, received) = terminal.full_screen(time_to_stop, screen => with ScreenIo = screen.io() {
     ui.run(edit state, options, (edit draft, edit provider) => with ui.View = edit provider {

@@ -2,7 +2,7 @@
 import io
 import json
 import settings
-import ./records { Records }
+import ./records { Records, is_best_of }
 
 pub fn find_folder() -> Path {
   settings.path("XDG_STATE_HOME/runaway-shoe")
@@ -18,17 +18,25 @@ pub fn load(folder: Path) -> Records {
   json.decode_saved<Records>(saved)
 }
 
-// Another copy of the game may have saved since this one loaded, so the better of each is kept.
+// What the file should hold next. Another copy of the game may have saved since this one loaded, so
+// the better of each record is kept.
+fn updated(contents: [u8]?, records: Records) -> List<u8> {
+  claim if succeeds {
+    any merged: Records {
+      result == "{json.encode(merged)}\n".bytes and is_best_of(parse(contents), records, merged)
+    }
+  }
+
+  var merged = parse(contents)
+  merged.merge(records)
+  "{json.encode(merged)}\n".into_bytes()
+}
+
+fn parse(contents: [u8]?) -> Records {
+  if contents is some(saved) { json.decode_saved<Records>(saved) } else { Records.new() }
+}
+
 pub fn save(folder: Path, records: Records) {
   io.make_folders(folder)
-  io.update(path(folder), wait: 1s, contents => {
-    var merged = if contents is some(saved) {
-      json.decode_saved<Records>(saved)
-    } else {
-      Records.new()
-    }
-
-    for room, score in records.rooms { merged.add(room, score) }
-    "{json.encode(merged)}\n".into_bytes()
-  })
+  io.update(path(folder), wait: 1s, contents => updated(contents, records))
 }

@@ -5,13 +5,15 @@ pub data Score { milliseconds: Size, throws: Size }
 
 pub type Records { pub readonly rooms: Map<Text, Score> = Map() }
   // No record is ever lost, or made worse.
-  claim every method {
-    every room, was in old @rooms {
-      @rooms.get(room) is some(now)
-        and now.milliseconds <= was.milliseconds
-        and now.throws <= was.throws
-    }
+  claim every method { is_no_worse(old self, self) }
+
+pub spec fn is_no_worse(before: Records, after: Records) -> Bool {
+  every room, was in before.rooms {
+    after.rooms.get(room) is some(now)
+      and now.milliseconds <= was.milliseconds
+      and now.throws <= was.throws
   }
+}
 
 pub Records is Json { is_saved = true }
 
@@ -46,6 +48,28 @@ pub fn Records.add(edit self, room: Str, score: Score) {
   if score.throws < best.throws { best.throws = score.throws }
 }
 
+// Whether `merged` has the better of each record from `a` and `b`, and no others.
+pub spec fn is_best_of(a: Records, b: Records, merged: Records) -> Bool {
+  every room: Text {
+    is_better_of(a.rooms.get(room), b.rooms.get(room), merged.rooms.get(room))
+  }
+}
+
+spec fn is_better_of(a: Score?, b: Score?, best: Score?) -> Bool {
+  match (a, b) {
+    (some(x), some(y)) => best is some(z)
+      and z.milliseconds == min(x.milliseconds, y.milliseconds)
+      and z.throws == min(x.throws, y.throws)
+    (only, none) | (none, only) => best == only
+  }
+}
+
+pub fn Records.merge(edit self, other: Records) {
+  claim is_best_of(old self, other, self)
+
+  for room, score in other.rooms { @add(room, score) }
+}
+
 test "the two records are kept separately, for each room" {
   var records = Records.new()
   records.add("Porch", Score { milliseconds: 9000, throws: 4 })
@@ -54,4 +78,18 @@ test "the two records are kept separately, for each room" {
   records.add("Kitchen", Score { milliseconds: 8500, throws: 1 })
   expect records.rooms.get("Porch") == Score { milliseconds: 7000, throws: 4 }
   expect records.rooms.get("Kitchen") == Score { milliseconds: 8000, throws: 1 }
+}
+
+test "merging keeps the better of each record, and every room of both" {
+  var ours = Records.new(), theirs = Records.new()
+  ours.add("Porch", Score { milliseconds: 9000, throws: 4 })
+  ours.add("Landing", Score { milliseconds: 5000, throws: 3 })
+  theirs.add("Porch", Score { milliseconds: 7000, throws: 6 })
+  theirs.add("Kitchen", Score { milliseconds: 8000, throws: 2 })
+  ours.merge(theirs)
+  expect ours.rooms == Map.of_pairs([
+    ("Porch", Score { milliseconds: 7000, throws: 4 }),
+    ("Landing", Score { milliseconds: 5000, throws: 3 }),
+    ("Kitchen", Score { milliseconds: 8000, throws: 2 }),
+  ])
 }

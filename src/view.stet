@@ -5,6 +5,7 @@ import ./app { App }
 import ./chase { Command, tick_time }
 import ./menu_screen { draw_menu }
 import ./play_screen { draw_play }
+import ./records { is_no_worse }
 
 const ticks_per_frame = 3
 
@@ -42,6 +43,9 @@ fn press_in_room(edit app: App, key: Key) {
 
 // Q is next to A and W, so a slip of the finger in a room only pauses.
 fn press(edit app: App, key: Key) {
+  // No key changes the records.
+  claim identical(app.records, old app.records)
+
   if key is :char('q') {
     if app.is_moving() { app.toggle_pause() } else { ui.quit() }
   } else if app.attempt is none {
@@ -52,6 +56,8 @@ fn press(edit app: App, key: Key) {
 }
 
 pub fn show(edit app: App) {
+  claim is_no_worse(old app.records, app.records)
+
   ui.intercept_keys(event => {
     :key(key, :plain) = event else return false
 

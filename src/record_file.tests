@@ -2,9 +2,11 @@
 import tasks
 import extra/tui
 import server/scenarios {
-  HostProcess, becomes_true, read_file, set_disk_fault, start_command, write_file,
+  HostProcess, becomes_true, check_all_or_nothing, check_concurrent, read_file, set_disk_fault,
+  start_command, write_file,
 }
 import ./main
+import ./records { Score }
 
 const file = "state/runaway-shoe/records.json"
 
@@ -97,6 +99,27 @@ test "a full disk is reported, and the save is tried again" with scenarios {
   })
 }
 
+test "a record that couldn't be saved yet is saved however the game ends" with scenarios {
+  ending = each("q", "Ctrl-C", "term", "hangup")
+  on_machine(() => {
+    game = start_game()
+    set_disk_fault(:full)
+    escape_bedroom([game])
+    set_disk_fault(:ok)
+    expect read_file(file) is none
+
+    match ending {
+      "q" => game.type_text("q")
+      "Ctrl-C" => game.type_text("\x03")
+      "term" => game.signal(:term)
+      else => game.signal(:hup)
+    }
+
+    expect game.wait_for_exit(1s) is not none
+    expect saved().rooms.get("Bedroom")?.throws == 5
+  })
+}
+
 test "a damaged file is reported and left alone" with scenarios {
   on_machine(() => {
     running = start_game()
@@ -107,5 +130,33 @@ test "a damaged file is reported and left alone" with scenarios {
     escape_bedroom([running])
     expect quit(running) == 1 and running.terminal_output().contains("can't save the records")
     expect read_file(file) == "oops"
+  })
+}
+
+// A program that only saves one score, for the room that its argument names.
+fn save_one_score() -> u8 {
+  [room] = Env.args() else return 2
+  var records = Records.new()
+  records.add(room, Score { milliseconds: 5000, throws: 9 })
+  save("state/runaway-shoe", records) catch e { return io.report(1, "{e}") }
+  0
+}
+
+const porch_record = `{"rooms":{"Porch":{"milliseconds":9000,"throws":7}}}`
+
+test "a kill, a power cut or a failing disk during a save loses no record" with scenarios {
+  has_file = each(true, false)
+  scenarios.run(save_one_score, autostart: false, () => {
+    if has_file { write_file(file, porch_record) }
+    check_all_or_nothing("Porch")
+  })
+}
+
+test "a save that's overtaken by another at any step loses no record" with scenarios {
+  scenarios.run(save_one_score, autostart: false, () => {
+    write_file(file, porch_record)
+
+    // A save only waits a second for its turn, and the game then tries it again.
+    check_concurrent("Porch", "Kitchen", busy: ["busy"])
   })
 }

@@ -1,9 +1,27 @@
 // A Session runs the view with no terminal.
+import ./chase { Chase }
+import ./house
 import ./records { Records, Score }
 import ./steady_player
 
 const up = "\x1b[A"
+const down = "\x1b[B"
 const right = "\x1b[C"
+const left = "\x1b[D"
+
+// The keys, as README.md gives them.
+table keys_for(command: Command) -> Str {
+  :throw_or_let_go(:left)  => "a"
+  :throw_or_let_go(:right) => "d"
+  :reel_in                 => "w"
+  :pay_out                 => "s"
+  :lean(:backward)         => left
+  :lean(:forward)          => right
+  :lean(:upright)          => ""
+  :aim_farther             => up
+  :aim_nearer              => down
+  :hop                     => " "
+}
 
 type Player { app: App = App.new(Records.new()), session: ui.Session = ui.Session.new((80, 24)) }
 
@@ -33,6 +51,27 @@ test "the clock starts at the first move, and stops for a pause" {
   expect player.play("r", frames: 10).contains("0.00s  0 throws")
 }
 
+test "each key gives its own command" {
+  command = each<Command>(
+    :throw_or_let_go(:left),
+    :throw_or_let_go(:right),
+    :reel_in,
+    :pay_out,
+    :lean(:backward),
+    :lean(:forward),
+    :aim_farther,
+    :aim_nearer,
+    :hop,
+  )
+
+  // From the second hook, the aim can go either way.
+  var player = Player {}, expected = Chase.new(house.rooms[0])
+  _ = player.play("\r{up}{keys_for(command)}")
+  expected.obey(:aim_farther)
+  expected.obey(command)
+  expect player.app.attempt?.chase == expected
+}
+
 test "the gauge shows one end growing as the other is reeled in" {
   var player = Player {}
   expect player.play("\rD").contains("A loose {"━".repeat(28)}●{"━".repeat(28)} reels D")
@@ -52,10 +91,9 @@ test "staying on the bed ends in gym class" {
   expect player.app.records == Records.new()
 }
 
-fn Player.escape(edit self) -> Text {
+fn Player.escape(edit self, frames_per_key: Int = 10) -> Text {
   while @app.attempt is some(attempt) and not attempt.chase.is_over() {
-    @app.obey(steady_player.next_command(attempt.chase))
-    _ = @play("", frames: 10)
+    _ = @play(keys_for(steady_player.next_command(attempt.chase)), frames_per_key)
   }
 
   @screen()
@@ -70,6 +108,25 @@ test "an escape sets the room's records, and Enter goes on to the next room" {
   expect player.app.records.rooms.entry_list().map(entry => (entry.key, entry.value))
     == [("Bedroom", score)]
   expect player.play("\r").contains("Landing  ")
+}
+
+test "the whole house can be escaped by the keyboard, and each room gets its own record" {
+  set_time_limit(120s)
+  var player = Player {}, expected = Map<Text, Score>()
+  _ = player.play("\r")
+  for room in house.rooms {
+    // The steady player doesn't win at every pace, but wins every room at three keys a second.
+    screen = player.escape(frames_per_key: 11)
+    chase = player.app.attempt?.chase else panic("the room is still showing")
+    expect chase.room == room and chase.status is :escaped
+    expect screen.contains(if room.name == "Porch" { "FREE!" } else { "ESCAPED!" })
+
+    expected[room.name] = Score { milliseconds: Size(10 * chase.ticks), throws: chase.throws }
+    _ = player.play("\r")
+    expect player.app.records.rooms == expected
+  }
+
+  expect player.screen().contains("Fastest escape")
 }
 
 test "a chase that's given up sets no record" {

@@ -144,6 +144,13 @@ pub fn Chase.obey(edit self, command: Command) {
     now.hook == was.hook and now.wraps == was.wraps
   }
 
+  // W and S start 0.18 s of reeling. Nothing else starts it, or turns it around.
+  claim if command is :reel_in | :pay_out and not (old self).is_over() {
+    @is_reeling_in == (command is :reel_in) and @reel_until == @ticks + 18
+  } else {
+    @is_reeling_in == old @is_reeling_in and @reel_until <= max(old @reel_until, @ticks)
+  }
+
   if @is_over() { return }
   if command is not :aim_farther | :aim_nearer { @status = :running }
 
@@ -197,6 +204,7 @@ pub fn Chase.tick(edit self) {
   }
 
   // The lace only slides during a press of W or S, and only the way that the key asks.
+  claim @reel_until == old @reel_until and @is_reeling_in == old @is_reeling_in
   claim if old @ticks < old @reel_until and (old self).lead() is some(lead) {
     (was, now) = (share((old @shoe).lace.end(lead)), share(@shoe.lace.end(lead)))
     if old @is_reeling_in { now <= was } else { now >= was }

@@ -148,6 +148,14 @@ fn Shoe.settle(edit self, take lace: Lace, target: Point, room: Room) {
   claim share(@lace.left) == share((old lace).left) or identical(self, old self)
   claim is_safe_move(old @at, @at, room)
 
+  // It only moves if both ends have followed it there, around all that's in the room.
+  claim before follow(_, _, _, snags) { snags == room.snags() }
+  claim if @at != old @at {
+    follow never returned false
+      and any follow(_, side, move, _) returned _ { side is :left and move.to == @at }
+      and any follow(_, side, move, _) returned _ { side is :right and move.to == @at }
+  }
+
   snags = room.snags()
   var from = @at, wanted = target
   for _ in 0..settling_rounds {
@@ -158,7 +166,15 @@ fn Shoe.settle(edit self, take lace: Lace, target: Point, room: Room) {
 
     // A longer move could jump over something thin.
     if to.distance(@at) > radius { return }
-    for side in Side.all {
+    for done, side in Side.all {
+      invariant if done > 0 {
+        any follow(_, which, move, _) returned _ { which is :left and move.to == to }
+      }
+
+      invariant if done > 1 {
+        any follow(_, which, move, _) returned _ { which is :right and move.to == to }
+      }
+
       invariant share(lace.left) == share((old lace).left)
 
       if not follow(edit lace, side, Move { from, to }, snags) { return }

@@ -80,6 +80,23 @@ test "a wrap that needs more lace than there is fails" {
   expect not follow(edit lace, :left, move, [Snag { at: point(0, 30) }])
 }
 
+type Column = Int where -8 <= it <= 8
+type Row = Int where 1 <= it <= 10
+
+test "one long move makes the same wraps as many short ones" (
+  places: [(Column, Row); 6],
+  stops: [Column; 5],
+) {
+  snags = places.map(((x, y)) => Snag { at: point(x, y) })
+  var at_once = hanging_from(point(0, 0)), by_steps = hanging_from(point(0, 0))
+  for i in 1..stops.size {
+    (from, to) = (2 * stops[i - 1], 2 * stops[i])
+    expect follow(edit at_once, :left, Move { from: point(from, 12), to: point(to, 12) }, snags)
+    _ = carry(edit by_steps, [(from, 12), (to, 12)], snags)
+    expect at_once == by_steps
+  }
+}
+
 type Direction = north | south | east | west
 
 table stride(direction: Direction) -> (Int, Int) {

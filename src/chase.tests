@@ -49,6 +49,30 @@ test "the hand grabs a shoe that dawdles, and then nothing changes" {
   expect chase == ended
 }
 
+test "the hand and the door count at any height" {
+  shelf = Room { ..dry, start: point(20, 3), furniture: [rect(0, 5, 120, 7)] }
+  expect run_forward(shelf) is Chase { status: :escaped, ticks: 382, .. }
+
+  var chase = Chase.new(shelf)
+  chase.obey(:lean(:upright))
+  chase.wait(1000)
+  expect chase.status is :grabbed and chase.ticks == 190
+}
+
+test "a hand that's far behind hurries" {
+  escaped = run_forward(Room { ..dry, hand_speed: 0 })
+  expect 36 * pixel < escaped.shoe.at.x - escaped.hand.x < 80 * pixel
+}
+
+test "a press of an arrow lasts 0.4 s" {
+  var chase = Chase.new(dry)
+  chase.obey(:lean(:forward))
+  chase.wait(40)
+  speed = chase.shoe.velocity.x
+  chase.wait(1)
+  expect speed == 2400 and chase.shoe.velocity.x < speed
+}
+
 test "a miss counts as a throw, and letting go doesn't" {
   var chase = Chase.new(dry)
   chase.obey(:throw_or_let_go(:left))
@@ -90,6 +114,26 @@ test "the aim moves on after a catch, or when its hook is left behind" {
   chase.obey(:throw_or_let_go(:right))
   expect chase.target() == point(40, 2)
   expect run_forward(dry).target() == point(100, 2)
+}
+
+test "a hook is left behind at six pixels" {
+  var chase = Chase.new(dry)
+  while chase.shoe.at.x < 36 * pixel {
+    expect chase.target() == point(30, 20)
+    chase.obey(:lean(:forward))
+    chase.tick()
+  }
+
+  expect chase.target() == point(40, 2)
+}
+
+test "a catch ends the reeling that was under way" {
+  var chase = Chase.new(dry)
+  chase.obey(:reel_in)
+  chase.obey(:throw_or_let_go(:left))
+  caught_with = chase.shoe.lace.left.free
+  chase.wait(30)
+  expect chase.shoe.lace.left.free == caught_with
 }
 
 test "reeling acts on the end that caught last, and then on the one that's left" {

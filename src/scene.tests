@@ -1,4 +1,5 @@
 import extra/tui { Frame }
+import ./geometry { rect }
 import ./house
 
 fn text_of(chase: Chase, columns: Size = 80, rows: Size = 21) -> Text {
@@ -18,6 +19,13 @@ test "a target that's out of reach is marked differently" {
   chase.obey(:aim_farther)
   chase.obey(:aim_farther)
   text = text_of(chase, columns: 120)
+  expect text.contains("(J)") and not text.contains("[J]")
+}
+
+test "so is one that's behind furniture" {
+  var room = copy house.rooms[0]
+  room.furniture.push(rect(30, 8, 40, 18))
+  text = text_of(Chase.new(room))
   expect text.contains("(J)") and not text.contains("[J]")
 }
 

@@ -1,5 +1,6 @@
 // A Session runs the view with no terminal.
 import ./chase { Chase }
+import ./geometry { pixel }
 import ./house
 import ./records { Records, Score }
 import ./steady_player
@@ -91,9 +92,20 @@ test "staying on the bed ends in gym class" {
   expect player.app.records == Records.new()
 }
 
+// The gauge has a cell for each pixel of the lace, and marks those that are wrapped.
+fn expect_true_gauge(screen: Str, chase: Chase) {
+  gauge = screen.lines().first_where(line => line.contains("━")) else panic("there's no gauge")
+  (left_cells, some(right_cells)) = gauge.cut_text("●") else panic("the shoe isn't on it")
+  lace = chase.shoe.lace
+  expect gauge.count("━") + gauge.count("§") == 56
+  expect left_cells.count("§") == lace.left.wraps.sum(wrap => wrap.length) / pixel
+  expect right_cells.count("§") == lace.right.wraps.sum(wrap => wrap.length) / pixel
+}
+
 fn Player.escape(edit self, frames_per_key: Int = 10) -> Text {
   while @app.attempt is some(attempt) and not attempt.chase.is_over() {
-    _ = @play(keys_for(steady_player.next_command(attempt.chase)), frames_per_key)
+    screen = @play(keys_for(steady_player.next_command(attempt.chase)), frames_per_key)
+    expect_true_gauge(screen, @app.attempt?.chase else panic("the room is still showing"))
   }
 
   @screen()
@@ -155,6 +167,13 @@ test "the menu lists the records, and starts at the first room that has none" {
   expect player.screen().lines().any(line => line.words().list() == ["Bedroom", "7.05s", "3"])
   expect player.app.selected == 1
   expect player.play("{up}{up}\r").contains("Porch  ")
+}
+
+test "any room can be chosen from the start" {
+  number = each(0..house.rooms.size)
+  var player = Player {}
+  expect player.play("{each(down, "s").repeat(number)}\r").contains("{house.rooms[number].name}  ")
+  expect player.app.attempt?.chase.room == house.rooms[number]
 }
 
 test "Q only pauses a chase, and quits the second time" {

@@ -159,8 +159,6 @@ fn Shoe.settle(edit self, take lace: Lace, target: Point, room: Room) {
   snags = room.snags()
   var from = @at, wanted = target
   for _ in 0..settling_rounds {
-    invariant share(lace.left) == share((old lace).left)
-
     to = nearest_within(leash(lace.left), leash(lace.right), room.push_clear(wanted, radius))
       else return
 

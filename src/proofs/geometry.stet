@@ -68,6 +68,8 @@ proof fn touches_if_straddled(box: Rect, from: Point, to: Point) {
     mul_monotonic(left, right, y)
     mul_monotonic(top, bottom, x)
     enters(x, y, left, top, right, bottom)
+
+    // This is the point where they touch.
     prove is_in_box_at(box, from, to, entry(x, y, left, top))
   }
 }
@@ -80,7 +82,6 @@ proof fn span_grows(near: Point, far: Point, to: Point) {
 
   square_grows(near.x - to.x, far.x - to.x)
   square_grows(near.y - to.y, far.y - to.y)
-  if span(near, to) > span(far, to) { square_grows(span(far, to) + 1, span(near, to)) }
 }
 
 proof fn square_grows(a: Int, b: Int) {

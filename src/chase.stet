@@ -59,7 +59,7 @@ pub type Chase {
   // A chase stays in its room, and nothing changes it once it's over.
   claim every method { identical(@room, old @room) }
   claim every pub method {
-    if (old self).is_over() { identical(self, old self) }
+    if old @status is not :ready | :running { identical(self, old self) }
   }
 
   // The shoe only moves, and a chase only ends, while the clock runs.

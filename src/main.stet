@@ -30,6 +30,7 @@ fn save_changes(folder: Path, edit state: State) {
   claim before record_file.save(_, records) { identical(records, old state.app.records) }
   claim identical(state.app, old state.app)
   claim identical(state.saved, old state.saved) or record_file.save returned _
+  claim if succeeds { state.saved == state.app.records }
 
   if state.app.records == state.saved { return }
   record_file.save(folder, state.app.records)

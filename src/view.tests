@@ -102,6 +102,18 @@ fn expect_true_gauge(screen: Str, chase: Chase) {
   expect right_cells.count("§") == lace.right.wraps.sum(wrap => wrap.length) / pixel
 }
 
+test "the gauge shows the wraps of either end" {
+  var player = Player {}, has_wrapped = false
+  _ = player.play("{down}\r{each("a", "d")}")
+  for _ in 0..8 {
+    screen = player.play(right, frames: 8)
+    expect_true_gauge(screen, player.app.attempt?.chase else panic("the room is still showing"))
+    has_wrapped = has_wrapped or screen.contains("§")
+  }
+
+  expect has_wrapped
+}
+
 fn Player.escape(edit self, frames_per_key: Int = 10) -> Text {
   while @app.attempt is some(attempt) and not attempt.chase.is_over() {
     screen = @play(keys_for(steady_player.next_command(attempt.chase)), frames_per_key)

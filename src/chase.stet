@@ -138,6 +138,11 @@ pub fn Chase.obey(edit self, command: Command) {
     @shoe.lace == old @shoe.lace and @throws == old @throws
   }
 
+  // Missing and letting go slide no lace.
+  claim if command is :throw_or_let_go(side) and not @shoe.is_hooked(side) {
+    share(@shoe.lace.left) == share(old @shoe.lace.left)
+  }
+
   // One end's key leaves the other's hook and wraps alone.
   claim if command is :throw_or_let_go(side) {
     (was, now) = ((old @shoe).lace.end(side.other()), @shoe.lace.end(side.other()))

@@ -47,6 +47,16 @@ pub type Shoe {
   // Only reeling and throwing slide the lace through them.
   claim every pub method except [throw, reel_in] { share(@lace.left) == share(old @lace.left) }
 
+  // It only moves a short way, and only if both ends have followed it there.
+  claim every method {
+    if @at != old @at {
+      span(@at, old @at) <= 2 * pixel
+        and follow never returned false
+        and any follow(_, which, move, _) returned _ { which is :left and move.to == @at }
+        and any follow(_, which, move, _) returned _ { which is :right and move.to == @at }
+    }
+  }
+
   // It keeps one lace, so the order of that lace's wraps holds from each move to the next.
   claim every pub method { continues(old @lace, @lace) }
 
@@ -148,13 +158,8 @@ fn Shoe.settle(edit self, take lace: Lace, target: Point, room: Room) {
   claim share(@lace.left) == share((old lace).left) or identical(self, old self)
   claim is_safe_move(old @at, @at, room)
 
-  // It only moves if both ends have followed it there, around all that's in the room.
+  // The ends follow it around all that's in the room.
   claim before follow(_, _, _, snags) { snags == room.snags() }
-  claim if @at != old @at {
-    follow never returned false
-      and any follow(_, side, move, _) returned _ { side is :left and move.to == @at }
-      and any follow(_, side, move, _) returned _ { side is :right and move.to == @at }
-  }
 
   snags = room.snags()
   var from = @at, wanted = target

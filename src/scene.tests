@@ -1,4 +1,5 @@
 import extra/tui { Frame }
+import ./chase { Command }
 import ./geometry { rect }
 import ./house
 
@@ -51,4 +52,54 @@ test "the scene can be drawn at any size, at any moment of a swing" (
   for _ in 0..ticks { chase.tick() }
   picture = draw_scene(chase, Size(columns), Size(rows))
   expect picture.columns <= columns and picture.rows <= rows
+}
+
+// Where one end is drawn, with nothing in front of it. Each place is the middle of a Braille dot.
+fn dots_of(chase: Chase, side: Side) -> List<Point> {
+  (columns, rows) = (Size(chase.room.width / pixel), scene_rows)
+  var camera = Camera { picture: Picture.new(columns, rows, 0), corner: point(0, 0) }
+  camera.draw_end(chase, side)
+  var frame = Frame.new((columns, rows))
+  camera.picture.show(edit frame, 0, 0)
+
+  // A pattern's bits go down each column of its cell, apart from those of the bottom row.
+  offsets = [(0, 0), (0, 1), (0, 2), (1, 0), (1, 1), (1, 2), (0, 3), (1, 3)]
+  var dots = List<Point>()
+  for row, line in frame.text().lines() {
+    for column, letter in line.char_list() {
+      if letter == ' ' { continue }
+      for bit, (x, y) in offsets {
+        if (Int(letter) >> bit) & 1 == 1 {
+          dots.push(Point { x: (2 * column + x) * dot + dot / 2, y: (4 * row + y) * dot + dot / 2 })
+        }
+      }
+    }
+  }
+
+  dots
+}
+
+fn Chase.press(edit self, command: Command, ticks: Int) {
+  @obey(command)
+  for _ in 0..ticks { @tick() }
+}
+
+test "a miss at a far hook isn't drawn longer than the lace" {
+  var chase = Chase.new(house.rooms[0])
+  for _ in 0..4 { chase.obey(:aim_farther) }
+  chase.press(:throw_or_let_go(:right), 18)
+  farthest = dots_of(chase, :right).map(at => at.distance(chase.shoe.at)).max()
+  expect farthest is some(length) and 20 * pixel < length <= 52 * pixel
+}
+
+test "a miss isn't drawn through the landing's bookshelf" {
+  var chase = Chase.new(house.rooms[1])
+  chase.press(:throw_or_let_go(:right), 30)
+  chase.press(:reel_in, 36)
+  chase.press(:throw_or_let_go(:left), 18)
+
+  shelf = rect(50, 6, 60, 12)
+  expect not chase.shoe.is_hooked(:left) and shelf.blocks(chase.shoe.at, chase.target())
+  expect dots_of(chase, :left).map(at => at.x).max() is some(x)
+    and chase.shoe.at.x < x < shelf.right
 }

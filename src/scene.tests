@@ -2,6 +2,7 @@ import extra/tui { Frame }
 import ./chase { Command }
 import ./geometry { rect }
 import ./house
+import ./steady_player
 
 fn text_of(chase: Chase, columns: Size = 80, rows: Size = 21) -> Text {
   var frame = Frame.new((columns, rows))
@@ -102,4 +103,56 @@ test "a miss isn't drawn through the landing's bookshelf" {
   expect not chase.shoe.is_hooked(:left) and shelf.blocks(chase.shoe.at, chase.target())
   expect dots_of(chase, :left).map(at => at.x).max() is some(x)
     and chase.shoe.at.x < x < shelf.right
+}
+
+type Keys = Int where 0 <= it <= 30
+type AimSteps = Int where -4 <= it <= 6
+type Ticks = Int where 1 <= it <= 24
+
+// The steady player presses some keys, and then the aim is moved and one end's key is pressed.
+data Shot { keys: Keys, aim: AimSteps, side: Side, ticks_since: Ticks }
+
+fn after_shot(room: Room, shot: Shot) -> Chase {
+  var chase = Chase.new(room)
+  for _ in 0..shot.keys { chase.press(steady_player.next_command(chase), 33) }
+  for _ in 0..shot.aim.abs() {
+    chase.obey(if shot.aim > 0 { :aim_farther } else { :aim_nearer })
+  }
+
+  chase.press(:throw_or_let_go(shot.side), shot.ticks_since)
+  chase
+}
+
+test "no end is drawn farther from the shoe than the lace that it could have" (shot: Shot) {
+  for room in house.rooms {
+    chase = after_shot(room, shot)
+    for side in Side.all {
+      other = chase.shoe.lace.end(side.other())
+      hanging_by = other.pivot().map(pivot => pivot.distance(chase.shoe.at)) else 0
+      spare = 56 * pixel - other.wraps.sum(wrap => wrap.length) - hanging_by
+
+      // The shoe is drawn five pixels each way from its middle, and the lace starts from there.
+      expect dots_of(chase, side).all(at => at.distance(chase.shoe.at) <= spare + 5 * pixel)
+    }
+  }
+}
+
+test "a miss is never drawn in furniture, or beyond it" (shot: Shot) {
+  for room in house.rooms {
+    chase = after_shot(room, shot)
+    fling = chase.fling else continue
+    if fling.caught is not none or chase.ticks - fling.tick >= fling_ticks { continue }
+
+    // A dot that's on an edge may be rounded to the inside.
+    insides = room.furniture.map(piece => Rect {
+      left: piece.left + dot,
+      top: piece.top + dot,
+      right: piece.right - dot,
+      bottom: piece.bottom - dot,
+    })
+
+    for at in dots_of(chase, fling.side) {
+      expect not insides.any(piece => piece.blocks(chase.shoe.at, at))
+    }
+  }
 }

@@ -23,6 +23,7 @@
 - A throw can use all of the other end's slack. It's pulled taut when it catches, and the other end
   gets what's left. Reeling and throwing leave at least four pixels on an end.
 - A miss counts as a throw. Letting go doesn't, and it undoes that end's wraps at once.
+- A miss is drawn shooting toward its target, but never past its reach or into furniture.
 - A hooked end wraps around corners of furniture and around other hooks, even for several laps. A
   hook within four pixels of the shoe is brushed aside. Legs are scenery, apart from their knobs.
 - Slack lace wraps as if it were pulled straight, though it's drawn drooping.

@@ -1,10 +1,11 @@
 // Draws a chase: the room, the lace, the shoe and the hand.
-import ./chase { Chase }
+import ./chase { Chase, Fling }
 import ./geometry { Point, Rect, pixel, point }
 import ./lace { Side }
 import ./picture { Picture, Rgb }
 import ./room { Room, floor }
 import ./sprites
+import ./throwing { Throw }
 
 // The room, and one row of floorboards.
 pub const scene_rows = floor / pixel / 2 + 1
@@ -91,6 +92,14 @@ fn Camera.draw_loose_end(edit self, chase: Chase, side: Side) {
   }
 }
 
+// A miss shoots out and falls short. It stops sooner if it runs out of lace or into furniture.
+fn Camera.draw_miss(edit self, chase: Chase, fling: Fling) {
+  shoe = chase.shoe
+  flown = shoe.at.distance(fling.toward) * (chase.ticks - fling.tick) / 30
+  throw = Throw { from: shoe.at, toward: fling.toward, reach: min(flown, shoe.reach(fling.side)) }
+  @string(shoe.at, throw.farthest_point(chase.room.furniture), lace_color(fling.side))
+}
+
 fn Camera.draw_end(edit self, chase: Chase, side: Side) {
   end = chase.shoe.lace.end(side)
   var from = end.hook else {
@@ -98,9 +107,7 @@ fn Camera.draw_end(edit self, chase: Chase, side: Side) {
         and fling.side == side
         and fling.caught is none
         and chase.ticks - fling.tick < fling_ticks {
-      // A miss shoots out and falls short.
-      flown = fling.toward.minus(chase.shoe.at).scaled(chase.ticks - fling.tick, 30)
-      return @string(chase.shoe.at, chase.shoe.at.plus(flown), lace_color(side), sag: pixel)
+      return @draw_miss(chase, fling)
     }
 
     return @draw_loose_end(chase, side)

@@ -99,12 +99,16 @@ pub spec fn is_catch(caught: Point?, shoe: Shoe, side: Side, toward: Point, room
   is_first_hook(caught, shoe.at, toward, reach, room.hooks, room.furniture)
 }
 
-// The hook that a loose end would catch. A throw drags the other end's slack along with it.
+// How far a loose end can be thrown. A throw drags the other end's slack along with it.
+pub fn Shoe.reach(self, side: Side) -> Int {
+  @lace.end(side).free + slack(@lace.end(side.other()), @at)
+}
+
+// The hook that a loose end would catch.
 pub fn Shoe.would_catch(self, side: Side, toward: Point, room: Room) -> Point? {
   claim if not @is_hooked(side) { is_catch(result, self, side, toward, room) }
 
-  reach = @lace.end(side).free + slack(@lace.end(side.other()), @at)
-  Throw { from: @at, toward, reach }.first_hook(room.hooks, room.furniture)
+  Throw { from: @at, toward, reach: @reach(side) }.first_hook(room.hooks, room.furniture)
 }
 
 // Throws a loose end, and returns the hook that it caught. It's pulled taut at once, and the other

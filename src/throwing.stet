@@ -1,4 +1,4 @@
-// Which hook a throw catches.
+// Which hook a throw catches, and how far it gets if there's none.
 import ./geometry { Point, Rect, pixel, span, touches }
 
 // How close the tip has to pass to a hook.
@@ -76,4 +76,19 @@ pub fn Throw.first_hook(self, hooks: [Point], furniture: [Rect]) -> Point? {
   }
 
   first
+}
+
+// Where the tip stops if it catches nothing, to within a pixel.
+pub fn Throw.farthest_point(self, furniture: [Rect]) -> Point {
+  line = @toward.minus(@from)
+  if line.length() == 0 { return @from }
+
+  var tip = @from
+  for pixels in 1..=@reach / pixel {
+    next = @from.plus(line.scaled(pixels * pixel, line.length()))
+    if furniture.any(piece => piece.blocks(@from, next)) { break }
+    tip = next
+  }
+
+  tip
 }

@@ -23,6 +23,13 @@ test "furniture stops a throw" {
   expect rightward.first_hook(hooks, [rect(14, 0, 16, 20)]) == point(10, 10)
 }
 
+test "a throw that catches nothing gets as far as its reach, or up to the furniture" {
+  expect rightward.farthest_point([rect(4, 0, 6, 9)]) == point(40, 10)
+  expect rightward.farthest_point([rect(24, 0, 26, 20), rect(14, 0, 16, 20)]) == point(13, 10)
+  expect Throw { ..rightward, reach: 0 }.farthest_point([]) == rightward.from
+  expect Throw { ..rightward, toward: rightward.from }.farthest_point([]) == rightward.from
+}
+
 test "of two hooks that are equally far, the one that's listed first is caught" {
   expect rightward.first_hook([point(12, 9), point(12, 11)], []) == point(12, 9)
 }

@@ -47,13 +47,13 @@ pub type Shoe {
   // Only reeling and throwing slide the lace through them.
   claim every pub method except [throw, reel_in] { share(@lace.left) == share(old @lace.left) }
 
-  // It only moves a short way, and only if both ends have followed it there.
+  // It only moves a short way, and keeps the wraps that both ends got by following it there.
   claim every method {
     if @at != old @at {
       span(@at, old @at) <= 2 * pixel
         and follow never returned false
-        and any follow(_, which, move, _) returned _ { which is :left and move.to == @at }
-        and any follow(_, which, move, _) returned _ { which is :right and move.to == @at }
+        and has_followed(:left, @lace.left, @at)
+        and has_followed(:right, @lace.right, @at)
     }
   }
 
@@ -62,6 +62,13 @@ pub type Shoe {
 
   // A hook stays held until it's let go.
   claim every pub method except [throw, let_go] { has_same_hooks(old @lace, @lace) }
+
+// Whether `end` is just what came of following the shoe to `at`.
+spec fn has_followed(side: Side, end: End, at: Point) -> Bool {
+  any follow(lace, which, move, _) returned _ {
+    which == side and move.to == at and lace.end(side) == end
+  }
+}
 
 pub fn Shoe.new(at: Point) -> Shoe { Shoe { at } }
 
@@ -174,14 +181,8 @@ fn Shoe.settle(edit self, take lace: Lace, target: Point, room: Room) {
     // A longer move could jump over something thin.
     if to.distance(@at) > radius { return }
     for done, side in Side.all {
-      invariant if done > 0 {
-        any follow(_, which, move, _) returned _ { which is :left and move.to == to }
-      }
-
-      invariant if done > 1 {
-        any follow(_, which, move, _) returned _ { which is :right and move.to == to }
-      }
-
+      invariant if done > 0 { has_followed(:left, lace.left, to) }
+      invariant if done > 1 { has_followed(:right, lace.right, to) }
       invariant share(lace.left) == share((old lace).left)
 
       if not follow(edit lace, side, Move { from, to }, snags) { return }

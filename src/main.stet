@@ -7,13 +7,23 @@ import screen_io { ScreenIo }
 import terminal
 import extra/term_ui as ui
 import ./app { App }
+import ./chase { Chase }
+import ./lace { Lace }
 import ./record_file
 import ./records { Records }
+import ./shoe { Shoe }
 import ./view
+import ./wrapping { follow }
 
 // A score only gets into the records from a tick of the game, and they're only written by a save.
 claim never uses Records.add except [App.tick, record_file.save]
 claim never uses files except [files.read, record_file.save]
+
+// Wraps only come and go as the lace follows a move of the shoe, or when the player lets go.
+claim never uses Lace.wrap except [follow]
+claim never uses Lace.unwrap except [follow, Lace.let_go]
+claim never uses follow except [Shoe.settle]
+claim never uses Lace.let_go except [Chase.obey]
 
 // Swing a fleeing shoe through a house by its laces.
 data Options is cli.Cli {}

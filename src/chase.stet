@@ -4,6 +4,7 @@ import ./lace { Side, continues, has_same_hooks, share }
 import ./records { Score }
 import ./room { Room, floor }
 import ./shoe { Lean, Shoe, has_room_for_shoe, is_catch, radius }
+import ./wrapping { follow }
 
 pub const tick_time = 10ms
 
@@ -216,6 +217,9 @@ pub fn Chase.tick(edit self) {
   } else {
     share(@shoe.lace.left) == share(old @shoe.lace.left)
   }
+
+  // The ends follow the shoe around all that's in this chase's own room.
+  claim before follow(_, _, _, snags) { snags == (old @room).snags() }
 
   if @status is not :running { return }
 

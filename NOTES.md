@@ -3,9 +3,19 @@
 ## Open questions about the spec
 - "Wraps come undone in exactly the reverse of the order they were made" is read as a rule for each
   end. The two ends swing separately, so the left one may unwind while a newer wrap holds the right.
+  One order for both ends would keep a wrap on a corner that its lace had already swung clear of.
 - "Wrap around whatever they meet" is read as a rule for an end that has caught something. A loose
   end just trails behind the shoe, and the two ends don't tangle with each other.
-- "The first hook along its path" is read as the one that's nearest to the shoe.
+- Should it also cover a hook within four pixels of the shoe? The lace passes through such a hook,
+  since winding around it would stop the swing dead.
+- Should a trailing end, or the droop of a slack one, be drawn resting on furniture? Each is drawn
+  passing behind it, which doesn't affect play.
+- "The first hook along its path" is read as the one that's nearest to the shoe. The rooms' hooks are
+  too far apart for that to differ from the first that the tip passes.
+- Should a game show records that another copy has set since it started? The file keeps the better
+  ones, but the game shows its own, and may call a slower escape "your fastest yet".
+- Should records.json be allowed to be a link to a file in another folder? The game refuses to start,
+  since it may only reach its own folder. That whole folder can be a link.
 
 ## Rules that must always hold
 1. The lace never grows or shrinks: the two free ends and the wrapped parts add up to one length.

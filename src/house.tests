@@ -1,4 +1,5 @@
 import math { pi, tau }
+import random
 import ./chase { Chase, Command }
 import ./geometry { Point, Rect, pixel }
 import ./lace { Side, Wrap }
@@ -155,4 +156,47 @@ test "the lace holds, and nothing goes through furniture" (
   commands: [Command; 24],
 ) {
   for room in rooms { flail(room, start, commands) }
+}
+
+// The steady player, with one key in six pressed at random.
+fn sloppy_command(chase: Chase, edit rng: random.Rng) -> Command {
+  slips: [Command; 9] = [
+    :throw_or_let_go(:left),
+    :throw_or_let_go(:right),
+    :reel_in,
+    :pay_out,
+    :lean(:backward),
+    :lean(:forward),
+    :hop,
+    :aim_farther,
+    :aim_nearer,
+  ]
+
+  if rng.below(6) == 0 { slips[rng.below(slips.size)] } else { steady_player.next_command(chase) }
+}
+
+// The totals are from the game as it was before socks. Records only mean something while they hold.
+test "the same keys give the same endings, times and throws as ever in the house" {
+  var totals = List<(Int, Int, Int, Int)>()
+  for room in rooms[..6] {
+    var rng = random.new(1), escapes = 0, soakings = 0, ticks = 0, throws = 0
+    for pace in 20..50 {
+      chase = play(room, pace, now => sloppy_command(now, edit rng))
+      if chase.status is :escaped { escapes += 1 }
+      if chase.status is :soaked { soakings += 1 }
+      ticks += chase.ticks
+      throws += chase.throws
+    }
+
+    totals.push((escapes, soakings, ticks, throws))
+  }
+
+  expect totals == [
+    (15, 6, 23_633, 133),
+    (15, 4, 27_834, 159),
+    (15, 4, 32_923, 193),
+    (13, 8, 30_485, 220),
+    (7, 10, 31_504, 193),
+    (6, 6, 29_172, 167),
+  ]
 }

@@ -10,6 +10,11 @@ import ./scene { draw_scene, lace_color }
 const help = "A D throw/let go  W S reel  ←→ swing  ↑↓ aim  Space hop  R retry  Esc menu"
 const track_width = 20
 
+// The gauge has a cell for each pixel of the lace, one for the shoe, and a label at each end.
+const gauge_width = lace_length / pixel + 17
+
+pub const too_narrow = "Too narrow: widen the terminal to 80 columns"
+
 pub fn stopwatch(milliseconds: Size) -> Text {
   "{milliseconds / 1000}.{(milliseconds / 10 % 100).zero_pad(2)}s"
 }
@@ -57,7 +62,7 @@ fn draw_gauge(edit frame: Frame, row: Int, chase: Chase) {
   right_wraps = lace.right.wraps.sum(wrap => wrap.length) / pixel
   cells = lace_length / pixel
 
-  frame.put(max((frame.columns - cells - 17) / 2, 0), row, "A {end_state(chase, :left)} ", left)
+  frame.put(max((frame.columns - gauge_width) / 2, 0), row, "A {end_state(chase, :left)} ", left)
   frame.append("§".repeat(left_wraps_end) + "━".repeat(eyelets - left_wraps_end), left)
   frame.append("●", Style { color: :red })
   frame.append("━".repeat(cells - eyelets - right_wraps) + "§".repeat(right_wraps), right)
@@ -80,8 +85,6 @@ fn escape_banner(attempt: Attempt, is_last_room: Bool) -> List<Text> {
 }
 
 fn banner(attempt: Attempt, is_last_room: Bool) -> List<Text> {
-  if attempt.is_paused { return ["Paused", "P carries on, Q quits"] }
-
   match attempt.chase.status {
     :ready | :running => []
     :soaked => ["SPLOSH! Nobody runs far with a wet sole.", "Enter tries again"]
@@ -102,12 +105,26 @@ fn draw_banner(edit frame: Frame, first_row: Int, lines: [Text]) {
   }
 }
 
+// Notices take the place of the help, so that they cover none of the room. Their first words are
+// the ones that matter, since a narrow terminal cuts off the rest.
+fn draw_bottom_line(edit frame: Frame, row: Int, attempt: Attempt) {
+  widest = max(status_line(attempt).char_count(), max(gauge_width, help.char_count()))
+  notice = match (attempt.is_paused, frame.columns < widest) {
+    (false, false) => return put_centered(edit frame, row, help, Style { dim: true })
+    (false, true) => too_narrow
+    (true, false) => " Paused. P carries on, Q quits "
+    (true, true) => "Paused. Too narrow. P carries on, Q quits"
+  }
+
+  put_centered(edit frame, row, notice, Style { reverse: true, bold: true })
+}
+
 pub fn draw_play(edit frame: Frame, attempt: Attempt, is_last_room: Bool) {
   picture = draw_scene(attempt.chase, frame.columns, Size(max(frame.rows - 3, 0)))
   top = max((frame.rows - picture.rows - 3) / 2, 0)
   put_centered(edit frame, top, status_line(attempt), Style { bold: true })
   picture.show(edit frame, (frame.columns - picture.columns) / 2, top + 1)
   draw_gauge(edit frame, top + picture.rows + 1, attempt.chase)
-  put_centered(edit frame, top + picture.rows + 2, help, Style { dim: true })
+  draw_bottom_line(edit frame, top + picture.rows + 2, attempt)
   draw_banner(edit frame, top + 1 + picture.rows / 5, banner(attempt, is_last_room))
 }

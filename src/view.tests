@@ -195,6 +195,34 @@ test "Q only pauses a chase, and quits the second time" {
   expect player.session.has_quit()
 }
 
+test "a pause covers none of the room, the status line or the gauge" {
+  var player = Player {}
+  before = player.play("\r{up}{up}d", frames: each(0, 20))
+  paused = player.play(each("p", "q"))
+  expect paused.lines()[..23] == before.lines()[..23]
+  expect paused.lines()[23].trim() == "Paused. P carries on, Q quits"
+  expect player.play("p") == before
+}
+
+test "a terminal says that it's too narrow just when a line is cut off" {
+  // The Dining room has the longest status line.
+  var records = Records.new()
+  records.add("Dining room", Score { milliseconds: 30_000, throws: 1000 })
+  keys = "{down.repeat(each(0, 3))}\r"
+  var wide = Player { app: App.new(records) }
+  whole = wide.play(keys).lines().map(line => copy line.trim())
+
+  columns = each(20, 60, 72, 73, 74, 75, 76, 77, 78, 79, 80)
+  var player = Player { app: App.new(records), session: ui.Session.new((columns, 24)) }
+  screen = player.play(keys)
+  is_cut_off = [0, 22, 23].any(row => whole[row].char_count() > columns)
+  expect screen.contains("Too narrow") == is_cut_off
+  expect is_cut_off or [0, 22, 23].all(row => screen.contains(whole[row]))
+
+  paused = player.play("dp")
+  expect paused.contains("Paused") and paused.contains("Too narrow") == is_cut_off
+}
+
 test "a screen of any size can be drawn" (columns: u8, rows: u8) {
   var player = Player { session: ui.Session.new((Int(columns), Int(rows))) }
   _ = player.screen()

@@ -57,6 +57,12 @@ pub fn Picture.write(edit self, x: Int, y: Int, text: Str, rgb: Rgb) {
   }
 }
 
+// Puts a letter in front of whatever has been drawn in its cell.
+pub fn Picture.stamp(edit self, x: Int, y: Int, letter: Char, ink: Rgb, background: Rgb) {
+  edit cell = @cell(x, y.floor_div(2)) else return
+  cell = Cell { background, letter, ink }
+}
+
 // The character that shows this cell, its color, and the color behind it.
 fn Cell.look(self) -> (Char, Rgb, Rgb) {
   match (@top, @bottom) {

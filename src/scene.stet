@@ -143,6 +143,23 @@ fn Camera.bracket(edit self, around: Point, open: Str, close: Str, color: Rgb) {
   @write(around.plus(point(1, 0)), close, color)
 }
 
+// By which way the target is off the screen, across and then down.
+table edge_arrow(across: Int, down: Int) -> Char? {
+  -1 | _  => '◄'
+  1  | _  => '►'
+  _  | -1 => '▲'
+  _  | 1  => '▼'
+  _  | _  => none
+}
+
+// A target that's off the screen gets an arrow in the nearest cell that's on it.
+fn Camera.mark_edge(edit self, target: Point) {
+  (x, y) = @locate(target)
+  (edge_x, edge_y) = (max(min(x, @picture.columns - 1), 0), max(min(y, 2 * @picture.rows - 1), 0))
+  arrow = edge_arrow((x - edge_x).sign(), (y - edge_y).sign()) else return
+  @picture.stamp(edge_x, edge_y, arrow, ink: 0x101018, background: 0xffd24a)
+}
+
 // 1 if the shoe faces the door, and -1 if it doesn't.
 fn facing(chase: Chase) -> Int {
   if chase.shoe.velocity.x < -800 { -1 } else { 1 }
@@ -184,5 +201,6 @@ pub fn draw_scene(chase: Chase, max_columns: Size, max_rows: Size) -> Picture {
   for side in Side.all { camera.draw_end(chase, side) }
   camera.draw_shoe(chase)
   camera.draw_hand(chase)
+  if not chase.is_over() { camera.mark_edge(chase.target()) }
   camera.picture
 }

@@ -31,6 +31,35 @@ test "so is one that's behind furniture" {
   expect text.contains("(J)") and not text.contains("[J]")
 }
 
+// Each arrow in the scene, with its column and row.
+fn arrows_in(text: Str) -> List<(Char, Int, Int)> {
+  var arrows = List<(Char, Int, Int)>()
+  for row, line in text.lines() {
+    for column, letter in line.char_list() {
+      if letter is '◄' | '►' | '▲' | '▼' { arrows.push((letter, column, row)) }
+    }
+  }
+
+  arrows
+}
+
+// The shoe is at (100, 20), so a picture of 80 by 6 shows from (68, 12) to (147, 23).
+fn arrows_for(target: Point) -> List<(Char, Int, Int)> {
+  room = Room { width: 300 * pixel, start: point(100, 20), hooks: [target] }
+  arrows_in(text_of(Chase.new(room), rows: 6))
+}
+
+test "an arrow marks the edge that the target is beyond, and only then" {
+  expect arrows_for(point(each(68, 147), each(12, 23))) == []
+  expect arrows_for(point(148, 15)) == [('►', 79, 1)]
+  expect arrows_for(point(120, 11)) == [('▲', 52, 0)]
+  expect arrows_for(point(120, 24)) == [('▼', 52, 5)]
+  expect arrows_for(point(200, 3)) == [('►', 79, 0)]
+
+  // The hand's sleeve is in this cell.
+  expect arrows_for(point(67, 19)) == [('◄', 0, 3)]
+}
+
 test "the hand is in sight even when it's far behind" {
   var chase = Chase.new(house.rooms[0])
   chase.obey(:throw_or_let_go(:right))

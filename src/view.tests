@@ -195,6 +195,13 @@ test "Q only pauses a chase, and quits the second time" {
   expect player.session.has_quit()
 }
 
+test "a target that's off the screen is marked at the edge, even in a pause" {
+  var player = Player {}
+  expect not player.play("\r{up}").contains("►")
+  expect player.play(up).lines()[3].ends_with("►")
+  expect player.play("dp").lines()[3].ends_with("►")
+}
+
 test "a pause covers none of the room, the status line or the gauge" {
   var player = Player {}
   before = player.play("\r{up}{up}d", frames: each(0, 20))

@@ -101,6 +101,11 @@ pub fn Chase.score(self) -> Score {
   Score { milliseconds: Size(tick_time.ms() * @ticks), throws: @throws }
 }
 
+// Whether the sock that hangs at this place has been picked.
+pub fn Chase.has_sock(self, place: Point) -> Bool { @shoe.lace.wrapped_places.has(place) }
+
+pub fn Chase.socks(self) -> Size { @room.socks.count(place => @has_sock(place)) }
+
 // The hook that throws are aimed at.
 pub fn Chase.target(self) -> Point { @room.hooks[@aim] }
 

@@ -1,4 +1,5 @@
 import ./geometry { point, rect }
+import ./house
 import ./room { Puddle }
 
 const dry = Room {
@@ -153,4 +154,52 @@ test "reeling acts on the end that caught last, and then on the one that's left"
 
   chase.obey(:throw_or_let_go(:right))
   expect chase.lead() == :left
+}
+
+// Plays to the end, with a command every 0.3 s, and calls `look` after each tick.
+fn watch(room: Room, commands: [Command], look: fn(Chase)) -> Chase {
+  var chase = Chase.new(room)
+  while not chase.is_over() {
+    if chase.ticks % 30 == 0 and commands.get(chase.ticks / 30) is some(next) { chase.obey(next) }
+    chase.tick()
+    look(chase)
+  }
+
+  chase
+}
+
+test "a sock is picked as either end wraps it, is kept when that's undone, and counts once" {
+  side = each(Side.all)
+  var changes = List<Int>(), was_wrapped = false
+  ended = watch(house.rooms[1], [:throw_or_let_go(side), :reel_in, :reel_in], chase => {
+    expect chase.socks() == if chase.ticks < 138 { 0 } else { 1 }
+    is_wrapped = chase.shoe.lace.end(side).wraps.any(wrap => wrap.at == point(50, 12))
+    if is_wrapped != was_wrapped { changes.push(chase.ticks) }
+    was_wrapped = is_wrapped
+  })
+
+  expect changes[..3] == [138, 217, 433] and ended is Chase { status: :grabbed, ticks: 548, .. }
+}
+
+test "a sock is kept after letting go" {
+  throw: Command = :throw_or_let_go(:right)
+  ended = watch(house.rooms[1], [throw, :reel_in, :reel_in, :aim_nearer, :hop, throw], _ => {})
+  expect not ended.shoe.is_hooked(:right) and ended.socks() == 1
+}
+
+test "a swing that never wraps picks no sock" {
+  ended = watch(house.rooms[1], [:throw_or_let_go(:right), :reel_in, :reel_in, :reel_in], chase => {
+    expect chase.shoe.lace.right.wraps.is_empty() and chase.socks() == 0
+  })
+
+  expect ended is Chase { status: :grabbed, ticks: 629, .. }
+}
+
+test "catching a sock's hook, or running through it, neither picks it nor stops the shoe" {
+  room = Room { ..dry, hooks: [point(40, 37)], socks: [point(40, 37)] }
+  expect run_forward(room) is Chase { status: :escaped, ticks: 382, .. }
+  expect run_forward(room).socks() == 0
+
+  ended = watch(room, [:throw_or_let_go(:left), :reel_in, :reel_in, :reel_in], _ => {})
+  expect ended.shoe.lace.left.hook == point(40, 37) and ended.socks() == 0
 }

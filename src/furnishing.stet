@@ -64,6 +64,9 @@ fn catch_point(edit room: Room, x: Int, y: Int, symbol: Str) {
 
 pub fn hook(edit room: Room, x: Int, y: Int) { catch_point(edit room, x, y, "J") }
 
+// Hangs a sock on the corner or hook that's here. A hook's place is a pixel below its `y`.
+pub fn sock(edit room: Room, x: Int, y: Int) { room.socks.push(point(x, y)) }
+
 // The shoe swings in front of a leg, and the lace can catch the knob near its top.
 fn leg(edit room: Room, x: Int, top: Int) {
   backdrop(edit room, x - 1, top, x + 2, ground, shadowed_wood)

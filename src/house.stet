@@ -1,7 +1,7 @@
 // The rooms, in the order that the shoe flees through them.
 import ./furnishing {
   backdrop, bare_room, bookshelf, chair, cupboard, dining_table, hook, lamp, oak, paint, porcelain,
-  poster, puddle, sign, solid, walnut, window,
+  poster, puddle, sign, sock, solid, walnut, window,
 }
 import ./room { Room }
 
@@ -18,6 +18,7 @@ fn bedroom() -> Room {
   puddle(edit room, 34, 112)
   for x in [46, 74, 102] { hook(edit room, x, 4) }
   chair(edit room, 128)
+  sock(edit room, 129, 15)
   puddle(edit room, 132, 152)
   sign(edit room, 4, 10, "D throws one end, → swings")
   sign(edit room, 40, 34, "A throws the other end")
@@ -34,6 +35,7 @@ fn landing() -> Room {
   puddle(edit room, 28, 124)
   hook(edit room, 46, 2)
   bookshelf(edit room, 50, 6, 60)
+  sock(edit room, 50, 12)
   sign(edit room, 36, 36, "A wrap tightens the swing")
   for x in [78, 104] { hook(edit room, x, 4) }
   window(edit room, 82, 12)

@@ -21,10 +21,12 @@ pub data End { free: Length, hook: Point? = none, wraps: List<Wrap> = [] }
 
 type Event = made(Wrap) | undone(Wrap)
 
-// An end's history has every wrap that it has made or undone, in order.
+// An end's history has every wrap that it has made or undone, in order. `wrapped_places` has each
+// place where either end has ever made one, however briefly.
 pub type Lace {
   pub readonly left: End,
   pub readonly right: End,
+  pub readonly wrapped_places: List<Point> = [],
   left_history: ProofOnly<List<Event>> = proof_only([]),
   right_history: ProofOnly<List<Event>> = proof_only([]),
 }
@@ -134,6 +136,7 @@ pub fn Lace.wrap(edit self, side: Side, wrap: Wrap) {
   edit end = if side is :left { @left } else { @right }
   end.free -= wrap.length
   end.wraps.push(wrap)
+  @wrapped_places.push_unique(wrap.at)
 
   edit history = if side is :left { @left_history } else { @right_history }
   history = proof_only(history + [:made(wrap)])

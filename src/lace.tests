@@ -33,3 +33,16 @@ test "letting go gives back all that was wrapped" {
   lace.let_go(side)
   expect lace == Lace.new()
 }
+
+test "a wrapped place is remembered once, even after its wrap is undone or let go" {
+  var lace = Lace.new()
+  for side in Side.all {
+    lace.attach(side, point(0, 0))
+    lace.wrap(side, wrap_at(5, 5 * pixel))
+    _ = lace.unwrap(side)
+  }
+
+  lace.wrap(:right, wrap_at(8, 8 * pixel))
+  lace.let_go(:right)
+  expect lace.wrapped_places == [point(5, 0), point(8, 0)]
+}

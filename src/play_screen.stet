@@ -8,7 +8,7 @@ import ./picture { color }
 import ./scene { draw_scene, lace_color }
 
 const help = "A D throw/let go  W S reel  ←→ swing  ↑↓ aim  Space hop  R retry  Esc menu"
-const track_width = 20
+const track_width = 16
 
 // The gauge has a cell for each pixel of the lace, one for the shoe, and a label at each end.
 const gauge_width = lace_length / pixel + 17
@@ -32,13 +32,15 @@ fn track(chase: Chase) -> Text {
     .join("")
 }
 
+fn sock_tally(chase: Chase) -> Text { "{chase.socks()}/3 socks" }
+
 fn status_line(attempt: Attempt) -> Text {
   chase = attempt.chase
   time = stopwatch(chase.score().milliseconds).pad_start(7)
   throws = chase.throws.with_noun("throw", "throws").pad_end(9)
   best =
     attempt.to_beat.map(score => "  best {stopwatch(score.milliseconds)}, {score.throws}") else ""
-  "{chase.room.name}  {track(chase)} {time}  {throws}{best}"
+  "{chase.room.name}  {track(chase)} {time}  {throws}  {sock_tally(chase)}{best}"
 }
 
 fn end_state(chase: Chase, side: Side) -> Text {

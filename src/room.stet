@@ -22,7 +22,8 @@ pub data Look {
   signs: List<Sign> = [],
 }
 
-// `hooks` are in order from left to right. `hand_speed` is in units a tick.
+// `hooks` are in order from left to right. `hand_speed` is in units a tick. Each of `socks` is the
+// corner or hook where one hangs.
 pub data Room {
   name: Text = "",
   width: Int,
@@ -31,6 +32,7 @@ pub data Room {
   furniture: List<Rect> = [],
   hooks: List<Point> = [],
   puddles: List<Puddle> = [],
+  socks: List<Point> = [],
   look: Look = Look {},
 }
 

@@ -41,6 +41,36 @@ fn Player.play(edit self, keys: Str, frames: Int = 0) -> Text {
   @screen()
 }
 
+// Types a key every 0.3 s, and returns the screen. The arrows are written as <, >, ^ and v.
+fn Player.follow(edit self, route: Str) -> Text {
+  for key in route.char_list() {
+    keys = match key {
+      '<' => left
+      '>' => right
+      '^' => up
+      'v' => down
+      else => "{key}"
+    }
+
+    _ = @play(keys, frames: 10)
+  }
+
+  @screen()
+}
+
+test "the status line counts a sock, which a chase that fails doesn't keep" {
+  var player = Player {}
+  _ = player.play("{down}\r")
+  _ = player.follow("dww")
+  expect player.play("", frames: 15).contains("1.35s  1 throw    0/3 socks")
+  expect player.play("", frames: 1).contains("1.38s  1 throw    1/3 socks")
+
+  grabbed = player.play("", frames: 140)
+  expect grabbed.contains("GOTCHA") and grabbed.contains("5.48s  1 throw    1/3 socks")
+  expect player.app.records == Records.new()
+  expect player.play(each("\r", "r")).contains("0.00s  0 throws   0/3 socks")
+}
+
 test "the clock starts at the first move, and stops for a pause" {
   var player = Player {}
   expect player.play("\r", frames: 10).contains("0.00s  0 throws")

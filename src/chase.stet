@@ -36,6 +36,9 @@ pub type Status = ready | running | escaped | soaked | grabbed
 // The latest throw, and the tick when it was made.
 pub data Fling { side: Side, toward: Point, caught: Point?, tick: Size }
 
+// Where a sock was picked, and the tick when it was.
+pub data Pickup { at: Point, tick: Size }
+
 pub type Chase {
   pub readonly room: Room,
   pub readonly shoe: Shoe,
@@ -44,6 +47,7 @@ pub type Chase {
   pub readonly ticks: Size = 0,
   pub readonly throws: Size = 0,
   pub readonly fling: Fling? = none,
+  pub readonly pickups: List<Pickup> = [],
   aim: Size = 0,
   lean: Lean = :upright,
   lean_until: Size = 0,
@@ -197,6 +201,15 @@ fn Chase.move_hand(edit self) {
   @hand.y += (@shoe.at.y - @hand.y) / 16
 }
 
+// This is only for the flourish. It's the lace that knows which socks have been picked.
+fn Chase.note_pickups(edit self) {
+  for at in @room.socks {
+    if @has_sock(at) and not @pickups.any(pickup => pickup.at == at) {
+      @pickups.push(Pickup { at, tick: @ticks })
+    }
+  }
+}
+
 fn Chase.judge(self) -> Status {
   at = @shoe.at
   if at.x >= @room.door() { return :escaped }
@@ -231,5 +244,6 @@ pub fn Chase.tick(edit self) {
   @move_shoe()
   @move_hand()
   @ticks += 1
+  @note_pickups()
   @status = @judge()
 }

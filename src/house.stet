@@ -24,6 +24,9 @@ fn bedroom() -> Room {
   sign(edit room, 40, 34, "A throws the other end")
   sign(edit room, 40, 36, "The same key lets go")
   sign(edit room, 84, 36, "W climbs the lace")
+  sign(edit room, 102, 24, "To pick a sock, wrap the")
+  sign(edit room, 102, 26, "lace around its hook")
+  sign(edit room, 102, 28, "or its corner")
   room
 }
 

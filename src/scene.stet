@@ -12,6 +12,7 @@ pub const scene_rows = floor / pixel / 2 + 1
 
 const dot = pixel / 2
 const fling_ticks = 20
+const flourish_ticks = 45
 
 pub table lace_color(side: Side) -> Rgb {
   :left  => 0x6cf0e0
@@ -72,6 +73,29 @@ fn Camera.draw_room(edit self, room: Room, ticks: Int) {
     } else {
       @picture.set_pixel(column, y, if x % 14 == 0 { 0x6b4a2b } else { 0xa87c4a })
       @picture.set_pixel(column, y + 1, 0x6b4a2b)
+    }
+  }
+}
+
+// A sock hangs below a hook, or just outside a corner, so that it covers neither.
+fn Camera.draw_sock(edit self, room: Room, at: Point) {
+  (x, y) = @locate(at)
+  if room.hooks.has(at) {
+    sprites.draw(edit @picture, sprites.sock, x - 1, y + 1)
+  } else if room.furniture.any(piece => piece.left == at.x and piece.corners().has(at)) {
+    sprites.draw(edit @picture, sprites.sock, x - 1, y, direction: -1)
+  } else {
+    sprites.draw(edit @picture, sprites.sock, x, y)
+  }
+}
+
+// Stars fly out from where a sock was picked.
+fn Camera.draw_flourishes(edit self, chase: Chase) {
+  for pickup in chase.pickups {
+    age = chase.ticks - pickup.tick
+    if age >= flourish_ticks { continue }
+    for (x, y) in [(-3, 0), (3, 0), (-2, -2), (2, -2), (-2, 2), (2, 2), (0, 3)] {
+      @write(pickup.at.plus(point(x, y).scaled(age + 20, 25)), "*", 0xff9cf0)
     }
   }
 }
@@ -196,7 +220,13 @@ pub fn draw_scene(chase: Chase, max_columns: Size, max_rows: Size) -> Picture {
     corner: point(left, 2 * top),
   }
 
+  // The stars go first, so that hooks and signs are written over them.
+  if not chase.is_over() { camera.draw_flourishes(chase) }
   camera.draw_room(room, chase.ticks)
+  for place in room.socks {
+    if not chase.has_sock(place) { camera.draw_sock(room, place) }
+  }
+
   if not chase.is_over() { camera.draw_aim(chase) }
   for side in Side.all { camera.draw_end(chase, side) }
   camera.draw_shoe(chase)

@@ -2,6 +2,7 @@ import extra/tui { Frame }
 import ./chase { Command }
 import ./geometry { rect }
 import ./house
+import ./room { Sign }
 import ./steady_player
 
 fn text_of(chase: Chase, columns: Size = 80, rows: Size = 21) -> Text {
@@ -184,4 +185,53 @@ test "a miss is never drawn in furniture, or beyond it" (shot: Shot) {
       expect not insides.any(piece => piece.blocks(chase.shoe.at, at))
     }
   }
+}
+
+// Every cell of the whole room, row by row.
+fn cells_of(chase: Chase) -> List<Char> {
+  text_of(chase, columns: 400).lines().flat_map(line => line.pad_end(400).char_list())
+}
+
+// The cells of two scenes that differ, as each scene has them.
+fn differences(a: Chase, b: Chase) -> List<(Char, Char)> {
+  (cells, others) = (cells_of(a), cells_of(b))
+  List.filled_by(cells.size, at => (cells[at], others[at])).filter(((was, now)) => was != now)
+}
+
+test "each sock is drawn whole, and hides no hook, bracket or sign" {
+  room = house.rooms[each(0..house.rooms.size)]
+  var bare = Room { ..room, socks: [] }
+  for hook in room.hooks {
+    for (x, text) in [(-1, "["), (1, "]")] {
+      bare.look.signs.push(Sign { at: hook.plus(point(x, 0)), text, color: 0 })
+    }
+  }
+
+  cells = differences(Chase.new(bare), Chase.new(Room { ..bare, socks: room.socks }))
+  expect cells.size == 11 * room.socks.size and cells.all(((was, _)) => was == ' ')
+}
+
+test "a picked sock leaves its place, with stars that soon go" {
+  room = house.rooms[1]
+  var chase = Chase.new(room), bare = Chase.new(Room { ..room, socks: room.socks[1..] })
+  for command in [Command.throw_or_let_go(:right), :reel_in, :reel_in] {
+    chase.press(command, 30)
+    bare.press(command, 30)
+  }
+
+  while chase.ticks < 220 {
+    shown = differences(bare, chase).map(((_, now)) => now)
+    if chase.ticks < 138 {
+      expect shown.any(cell => cell is '▀' | '█') and not shown.has('*')
+    } else {
+      expect shown.all(cell => cell == '*') and shown.is_empty() == (chase.ticks >= 183)
+    }
+
+    chase.tick()
+    bare.tick()
+  }
+}
+
+test "the bedroom has a sign that explains socks" {
+  expect text_of(Chase.new(house.rooms[0]), columns: 184).contains("To pick a sock, wrap the")
 }

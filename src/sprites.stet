@@ -11,6 +11,7 @@ table ink(letter: u8) -> Rgb? {
   'h'  => 0xb87a58  // creases
   'S'  => 0x3f9c5a  // sleeve
   's'  => 0x2c7342  // cuff
+  'M'  => 0xff4fe0  // a sock's stripes
   else => none
 }
 
@@ -44,6 +45,15 @@ pub const splash = [
   ".BB...........BB.",
   "..BB.........BB..",
   "BBBBBBBBBBBBBBBBB",
+]
+
+pub const sock = [
+  "WWW..",
+  "MMM..",
+  "WWW..",
+  "MMM..",
+  "MMMMW",
+  ".MMMW",
 ]
 
 pub const sleeve = [".", ".", ".", "S", "S", "S", "S", "S", "s", ".", "."]

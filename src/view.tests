@@ -60,7 +60,7 @@ fn Player.follow(edit self, route: Str) -> Text {
 
 test "the status line counts a sock, which a chase that fails doesn't keep" {
   var player = Player {}
-  _ = player.play("{down}\r")
+  at_start = player.play("{down}\r")
   _ = player.follow("dww")
   expect player.play("", frames: 15).contains("1.35s  1 throw    0/3 socks")
   expect player.play("", frames: 1).contains("1.38s  1 throw    1/3 socks")
@@ -68,7 +68,7 @@ test "the status line counts a sock, which a chase that fails doesn't keep" {
   grabbed = player.play("", frames: 140)
   expect grabbed.contains("GOTCHA") and grabbed.contains("5.48s  1 throw    1/3 socks")
   expect player.app.records == Records.new()
-  expect player.play(each("\r", "r")).contains("0.00s  0 throws   0/3 socks")
+  expect player.play(each("\r", "r")) == at_start and at_start.contains("0/3 socks")
 }
 
 test "the clock starts at the first move, and stops for a pause" {

@@ -1,12 +1,12 @@
 // The state of the whole program. This module knows nothing about the terminal.
 import ./chase { Chase, Command }
 import ./house
-import ./records { Records, Score, has_added }
+import ./records { Best, Records, has_added }
 
 pub type RoomNumber = Int where 0 <= it < house.rooms.size
 
-// `to_beat` is the room's record as it was when the attempt began.
-pub data Attempt { chase: Chase, to_beat: Score?, is_paused: Bool = false }
+// `to_beat` is the room's records as they were when the attempt began.
+pub data Attempt { chase: Chase, to_beat: Best?, is_paused: Bool = false }
 
 // The menu is showing whenever there's no attempt.
 pub type App {
@@ -25,8 +25,8 @@ pub type App {
     }
   }
 
-// If a chase that was running has now escaped, its own time and throws have gone to its own room.
-// Otherwise the records are as they were.
+// If a chase that was running has now escaped, its own time, throws and socks have gone to its own
+// room. Otherwise the records are as they were.
 spec fn is_fairly_recorded(before: App, after: App) -> Bool {
   if before.attempt is some(was)
       and was.chase.status is :running
@@ -38,6 +38,7 @@ spec fn is_fairly_recorded(before: App, after: App) -> Bool {
       was.chase.room.name,
       10 * now.chase.ticks,
       now.chase.throws,
+      now.chase.socks(),
     )
   } else {
     identical(after.records, before.records)

@@ -1,7 +1,7 @@
 // One attempt at one room: the shoe, the hand behind it, and what the player asks for.
 import ./geometry { Point, pixel }
 import ./lace { Side, continues, has_same_hooks, share }
-import ./records { Score }
+import ./records { Score, SockCount }
 import ./room { Room, floor }
 import ./shoe { Lean, Shoe, has_room_for_shoe, is_catch, radius }
 import ./wrapping { follow }
@@ -100,15 +100,15 @@ pub fn Chase.new(room: Room) -> Chase {
 pub fn Chase.is_over(self) -> Bool { @status is :escaped | :soaked | :grabbed }
 
 pub fn Chase.score(self) -> Score {
-  claim result.milliseconds == 10 * @ticks and result.throws == @throws
+  claim result.milliseconds == 10 * @ticks and result.throws == @throws and result.socks == @socks()
 
-  Score { milliseconds: Size(tick_time.ms() * @ticks), throws: @throws }
+  Score { milliseconds: Size(tick_time.ms() * @ticks), throws: @throws, socks: @socks() }
 }
 
 // Whether the sock that hangs at this place has been picked.
 pub fn Chase.has_sock(self, place: Point) -> Bool { @shoe.lace.wrapped_places.has(place) }
 
-pub fn Chase.socks(self) -> Size { @room.socks.count(place => @has_sock(place)) }
+pub fn Chase.socks(self) -> SockCount { SockCount(@room.socks.count(place => @has_sock(place))) }
 
 // The hook that throws are aimed at.
 pub fn Chase.target(self) -> Point { @room.hooks[@aim] }

@@ -16,7 +16,8 @@ import ./view
 import ./wrapping { follow }
 
 // A score only gets into the records from a tick of the game, and they're only written by a save.
-claim never uses Records.add except [App.tick, record_file.save]
+claim never uses Records.add except [App.tick]
+claim never uses Records.improve except [App.tick, record_file.save]
 claim never uses files except [files.read, record_file.save]
 
 // Wraps only come and go as the lace follows a move of the shoe, or when the player lets go.

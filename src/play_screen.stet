@@ -5,6 +5,7 @@ import ./chase { Chase }
 import ./geometry { pixel }
 import ./lace { Side, lace_length }
 import ./picture { color }
+import ./records { socks_per_room }
 import ./scene { draw_scene, lace_color }
 
 const help = "A D throw/let go  W S reel  ←→ swing  ↑↓ aim  Space hop  R retry  Esc menu"
@@ -32,14 +33,14 @@ fn track(chase: Chase) -> Text {
     .join("")
 }
 
-fn sock_tally(chase: Chase) -> Text { "{chase.socks()}/3 socks" }
+fn sock_tally(chase: Chase) -> Text { "{chase.socks()}/{socks_per_room} socks" }
 
 fn status_line(attempt: Attempt) -> Text {
   chase = attempt.chase
   time = stopwatch(chase.score().milliseconds).pad_start(7)
   throws = chase.throws.with_noun("throw", "throws").pad_end(9)
-  best =
-    attempt.to_beat.map(score => "  best {stopwatch(score.milliseconds)}, {score.throws}") else ""
+  best = attempt.to_beat.map(record => "  best {stopwatch(record.milliseconds)}, {record.throws}")
+    else ""
   "{chase.room.name}  {track(chase)} {time}  {throws}  {sock_tally(chase)}{best}"
 }
 

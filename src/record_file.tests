@@ -6,7 +6,7 @@ import server/scenarios {
   start_command, write_file,
 }
 import ./main
-import ./records { Score }
+import ./records { Best, Score }
 
 const file = "state/runaway-shoe/records.json"
 
@@ -131,6 +131,12 @@ test "a damaged file is reported and left alone" with scenarios {
     expect quit(running) == 1 and running.terminal_output().contains("can't save the records")
     expect read_file(file) == "oops"
   })
+}
+
+test "a file from before socks loads unharmed, with no socks" {
+  records = parse(`{"rooms":{"Landing":{"milliseconds":9000,"throws":6}}}`.bytes)
+  expect records.rooms == Map.of_pairs([("Landing", Best { milliseconds: 9000, throws: 6 })])
+  expect records.rooms.get("Landing") is some(Best { socks: 0, all_socks_milliseconds: none, .. })
 }
 
 // A program that only saves one score, for the room that its argument names.

@@ -2,7 +2,7 @@
 import ./chase { Chase }
 import ./geometry { pixel }
 import ./house
-import ./records { Records, Score }
+import ./records { Best, Records, Score }
 import ./steady_player
 
 const up = "\x1b[A"
@@ -160,13 +160,13 @@ test "an escape sets the room's records, and Enter goes on to the next room" {
 
   score = player.app.attempt?.chase.score() else panic("the room is still showing")
   expect player.app.records.rooms.entry_list().map(entry => (entry.key, entry.value))
-    == [("Bedroom", score)]
+    == [("Bedroom", Best { milliseconds: score.milliseconds, throws: score.throws })]
   expect player.play("\r").contains("Landing  ")
 }
 
 test "the whole house can be escaped by the keyboard, and each room gets its own record" {
   set_time_limit(120s)
-  var player = Player {}, expected = Map<Text, Score>()
+  var player = Player {}, expected = Map<Text, Best>()
   _ = player.play("\r")
   for room in house.rooms {
     // The steady player doesn't win at every pace, but wins every room at three keys a second.
@@ -175,7 +175,12 @@ test "the whole house can be escaped by the keyboard, and each room gets its own
     expect chase.room == room and chase.status is :escaped
     expect screen.contains(if room.name == "Porch" { "FREE!" } else { "ESCAPED!" })
 
-    expected[room.name] = Score { milliseconds: Size(10 * chase.ticks), throws: chase.throws }
+    expected[room.name] = Best {
+      milliseconds: Size(10 * chase.ticks),
+      throws: chase.throws,
+      socks: chase.socks(),
+    }
+
     _ = player.play("\r")
     expect player.app.records.rooms == expected
   }

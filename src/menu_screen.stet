@@ -3,13 +3,15 @@ import extra/tui { Frame, Style }
 import ./app { App }
 import ./house
 import ./picture { Picture }
-import ./play_screen { put_centered, stopwatch }
+import ./play_screen { put_centered, stopwatch, too_narrow }
+import ./records { Best }
 import ./sprites
 
 const instructions = [
   "A  D   throw the left or right end at the marked hook, or let it go",
   "W  S   reel in or pay out. It's one lace: the other end does the reverse",
   "←  →   run, or lean into a swing     ↑  ↓   aim at another hook",
+  "       wrap the lace around a sock's corner or hook to pick it",
 ]
 
 const banner_width = 56
@@ -25,9 +27,17 @@ fn banner() -> Picture {
   picture
 }
 
-fn table_row(room: Str, fastest: Str, fewest: Str) -> Text {
-  " {room.pad_end(14)}{fastest.pad_start(14)}{fewest.pad_start(16)} "
+fn record_columns(fastest: Str, fewest: Str, socks: Str, with_all: Str) -> Text {
+  "{fastest.pad_start(14)}{fewest.pad_start(15)}{socks.pad_start(12)}{with_all.pad_start(20)}"
 }
+
+fn records_text(records: Best?) -> Text {
+  best = records else return record_columns("-", "-", "-", "-")
+  with_all = best.all_socks_milliseconds.map(time => stopwatch(time)) else "-"
+  record_columns(stopwatch(best.milliseconds), "{best.throws}", "{best.socks}", with_all)
+}
+
+fn table_row(room: Str, details: Str) -> Text { " {room.pad_end(11)}{details} " }
 
 pub fn draw_menu(edit frame: Frame, app: App) {
   // On a short screen, the rooms come before the banner.
@@ -38,20 +48,20 @@ pub fn draw_menu(edit frame: Frame, app: App) {
     row += banner_rows + 1
   }
 
-  put_centered(edit frame, row, table_row("Room", "Fastest escape", "Fewest throws"), Style {
-    dim: true,
-  })
+  titles = record_columns("Fastest escape", "Fewest throws", "Most socks", "Fastest with all 3")
+  heading = table_row("Room", titles)
+  put_centered(edit frame, row, heading, Style { dim: true })
 
   for number, room in house.rooms {
-    line = match app.records.rooms.get(room.name) {
-      some(best) => table_row(room.name, stopwatch(best.milliseconds), "{best.throws}")
-      none => table_row(room.name, "-", "-")
-    }
-
+    line = table_row(room.name, records_text(app.records.rooms.get(room.name)))
     put_centered(edit frame, row + 1 + number, line, Style { reverse: number == app.selected })
   }
 
   row += house.rooms.size + 2
+  if frame.columns < heading.size {
+    put_centered(edit frame, row - 1, too_narrow, Style { reverse: true, bold: true })
+  }
+
   put_centered(edit frame, row, "↑↓ choose   Enter bolt   Q quit", Style { bold: true })
   for offset, line in instructions { put_centered(edit frame, row + 2 + offset, line.pad_end(72)) }
 }

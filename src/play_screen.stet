@@ -76,11 +76,17 @@ fn escape_banner(attempt: Attempt, is_last_room: Bool) -> List<Text> {
   score = attempt.chase.score()
   throws = score.throws.with_noun("throw", "throws")
   headline = if is_last_room { "FREE! No gym class today." } else { "ESCAPED!" }
+  socks = score.socks.with_noun("sock", "socks")
 
-  var lines: List<Text> = [headline, "{stopwatch(score.milliseconds)} and {throws}"]
+  var lines: List<Text> = [headline, "{stopwatch(score.milliseconds)}, {throws} and {socks}"]
   if attempt.to_beat is some(best) {
-    if score.milliseconds < best.milliseconds { lines.push("Your fastest escape yet") }
-    if score.throws < best.throws { lines.push("Your fewest throws yet") }
+    now = best.combined(score.as_best())
+    if now.milliseconds != best.milliseconds { lines.push("Your fastest escape yet") }
+    if now.throws != best.throws { lines.push("Your fewest throws yet") }
+    if now.socks != best.socks { lines.push("Your most socks yet") }
+    if now.all_socks_milliseconds != best.all_socks_milliseconds {
+      lines.push("Your fastest yet with all three socks")
+    }
   }
 
   lines.push("Enter {if is_last_room { "for the menu" } else { "for the next room" }}, R to retry")

@@ -1,6 +1,6 @@
 // A Session runs the view with no terminal.
 import ./chase { Chase }
-import ./geometry { pixel }
+import ./geometry { pixel, point }
 import ./house
 import ./records { Best, Records, Score }
 import ./steady_player
@@ -207,11 +207,67 @@ test "the banner says which record was beaten" {
   expect screen.contains("fastest escape yet") and not screen.contains("fewest throws yet")
 }
 
+// Escapes the Landing in 8.41 s with 7 throws and one sock.
+const landing_route = "dww>awdwwdawawdwwdwawaddwawwd"
+
+// The lines of the banner that name a record, after an earlier escape with this score.
+fn records_beaten(earlier: Score, route: Str) -> List<Text> {
+  var records = Records.new()
+  records.add("Landing", earlier)
+  var player = Player { app: App.new(records) }
+  _ = player.play("{down}\r")
+  screen = player.follow(route)
+  expect screen.contains("ESCAPED!") and screen.contains("R to retry")
+  ["fastest escape", "fewest throws", "most socks", "with all three"]
+    .filter(name => screen.contains(name))
+    .map(name => copy name)
+}
+
+test "the banner names each record that's beaten, and none that's only matched" {
+  same = Score { milliseconds: 8410, throws: 7, socks: 1 }
+  expect records_beaten(same, landing_route) == []
+  expect records_beaten(Score { ..same, socks: 0 }, landing_route) == ["most socks"]
+  expect records_beaten(Score { ..same, throws: 8 }, landing_route) == ["fewest throws"]
+  expect records_beaten(Score { ..same, milliseconds: 8420, socks: 3 }, landing_route)
+    == ["fastest escape"]
+}
+
+test "catching the knob where a sock hangs doesn't pick it" {
+  var player = Player {}
+  _ = player.play("\r")
+  _ = player.follow("dwwawwdwwdwawa")
+  expect player.app.attempt?.chase.fling is some(throw)
+    and throw.tick == 390
+    and throw.caught == point(129, 15)
+  expect house.rooms[0].socks.has(point(129, 15))
+
+  expect player.follow("ddwad>>").contains("6.10s, 5 throws and 0 socks")
+  expect row_of(player.play("\x1b"), "Bedroom") == "6.10s 5 0 -"
+}
+
+// What the menu says beside a room's name.
+fn row_of(screen: Str, room: Str) -> Text {
+  line = screen.lines().first_where(line => line.contains(room)) else panic("{room} isn't listed")
+  line.trim().trim_prefix(room).words().list().join(" ")
+}
+
+test "the menu fits 80 by 24, and says when it's too narrow" {
+  var records = Records.new()
+  records.add("Dining room", Score { milliseconds: 30_000, throws: 1000, socks: 3 })
+  columns = each(73, 74, 80)
+  var player = Player { app: App.new(records), session: ui.Session.new((columns, 24)) }
+  screen = player.screen()
+  expect screen.contains("Too narrow") == (columns == 73)
+  expect row_of(screen, "Dining room") == "30.00s 1000 3 30.00s"
+  expect screen.contains("THE RUNAWAY SHOE") and screen.contains("corner or hook to pick it")
+}
+
 test "the menu lists the records, and starts at the first room that has none" {
   var records = Records.new()
   records.add("Bedroom", Score { milliseconds: 7050, throws: 3 })
   var player = Player { app: App.new(records) }
-  expect player.screen().lines().any(line => line.words().list() == ["Bedroom", "7.05s", "3"])
+  expect row_of(player.screen(), "Bedroom") == "7.05s 3 0 -"
+  expect row_of(player.screen(), "Landing") == "- - - -"
   expect player.app.selected == 1
   expect player.play("{up}{up}\r").contains("Porch  ")
 }

@@ -2,6 +2,7 @@
 // tall, so tops and bottoms are even.
 import ./geometry { pixel, point, rect }
 import ./picture { Rgb }
+import ./records { socks_per_room }
 import ./room { Look, Patch, Puddle, Room, Sign, floor }
 
 const ground = floor / pixel
@@ -64,8 +65,10 @@ fn catch_point(edit room: Room, x: Int, y: Int, symbol: Str) {
 
 pub fn hook(edit room: Room, x: Int, y: Int) { catch_point(edit room, x, y, "J") }
 
-// Hangs a sock on the corner or hook that's here. A hook's place is a pixel below its `y`.
-pub fn sock(edit room: Room, x: Int, y: Int) { room.socks.push(point(x, y)) }
+// Hangs a sock on each of these corners or hooks. A hook's place is in the middle of its row.
+pub fn socks(edit room: Room, places: [(Int, Int); socks_per_room]) {
+  room.socks = places.map(((x, y)) => point(x, y))
+}
 
 // The shoe swings in front of a leg, and the lace can catch the knob near its top.
 fn leg(edit room: Room, x: Int, top: Int) {

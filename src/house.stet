@@ -1,7 +1,7 @@
 // The rooms, in the order that the shoe flees through them.
 import ./furnishing {
   backdrop, bare_room, bookshelf, chair, cupboard, dining_table, hook, lamp, oak, paint, porcelain,
-  poster, puddle, sign, sock, solid, walnut, window,
+  poster, puddle, sign, socks, solid, walnut, window,
 }
 import ./room { Room }
 
@@ -18,8 +18,8 @@ fn bedroom() -> Room {
   puddle(edit room, 34, 112)
   for x in [46, 74, 102] { hook(edit room, x, 4) }
   chair(edit room, 128)
-  sock(edit room, 129, 15)
   puddle(edit room, 132, 152)
+  socks(edit room, [(102, 5), (129, 15), (150, 15)])
   sign(edit room, 4, 10, "D throws one end, → swings")
   sign(edit room, 40, 34, "A throws the other end")
   sign(edit room, 40, 36, "The same key lets go")
@@ -38,7 +38,6 @@ fn landing() -> Room {
   puddle(edit room, 28, 124)
   hook(edit room, 46, 2)
   bookshelf(edit room, 50, 6, 60)
-  sock(edit room, 50, 12)
   sign(edit room, 36, 36, "A wrap tightens the swing")
   for x in [78, 104] { hook(edit room, x, 4) }
   window(edit room, 82, 12)
@@ -48,6 +47,7 @@ fn landing() -> Room {
   hook(edit room, 160, 2)
   bookshelf(edit room, 164, 6, 174)
   for x in [190, 216] { hook(edit room, x, 4) }
+  socks(edit room, [(50, 12), (60, 12), (174, 12)])
   room
 }
 
@@ -68,6 +68,7 @@ fn bathroom() -> Room {
   hook(edit room, 176, 12)
   hook(edit room, 202, 6)
   hook(edit room, 228, 4)
+  socks(edit room, [(88, 26), (156, 10), (202, 7)])
   room
 }
 
@@ -84,6 +85,7 @@ fn dining_room() -> Room {
   lamp(edit room, 188, 8)
   chair(edit room, 208)
   hook(edit room, 252, 6)
+  socks(edit room, [(64, 15), (120, 13), (230, 15)])
   room
 }
 
@@ -108,6 +110,7 @@ fn kitchen() -> Room {
   poster(edit room, 214, 20, "WET FLOOR")
   chair(edit room, 230)
   hook(edit room, 276, 4)
+  socks(edit room, [(72, 11), (140, 16), (231, 15)])
   room
 }
 
@@ -126,5 +129,6 @@ fn porch() -> Room {
   chair(edit room, 216)
   hook(edit room, 272, 2)
   lamp(edit room, 308, 6)
+  socks(edit room, [(124, 12), (217, 15), (308, 9)])
   room
 }

@@ -44,6 +44,19 @@ test "the shoe starts on solid ground, and every hook is in the open" {
   expect room.hooks.all(at => room.fits(at, pixel)) and room.hooks.map(at => at.x).is_sorted()
 }
 
+test "each room has three socks, each on its own corner or hook" {
+  room = rooms[each(0..rooms.size)]
+  expect room.socks.size == 3 and Set.of(room.socks).size == 3
+  expect room.socks.all(at => room.snags().any(snag => snag.at == at))
+}
+
+test "plain hand-over-hand play picks at most one sock a room" {
+  room = rooms[each(0..rooms.size)]
+  for pace in 20..=60 {
+    expect play(room, pace, chase => steady_player.next_command(chase)).socks() <= 1
+  }
+}
+
 test "each room has a name of its own to keep its records under, as in earlier saves" {
   expect rooms.map(room => room.name)
     == ["Bedroom", "Landing", "Bathroom", "Dining room", "Kitchen", "Porch"]
@@ -119,6 +132,15 @@ fn expect_wraps_follow(before: Chase, after: Chase) {
   }
 }
 
+// A sock whose place is wrapped has been picked, and one that had been picked still is.
+fn expect_socks_follow(before: Chase, after: Chase) {
+  for at in after.room.socks {
+    is_wrapped = Side.all.any(side => after.shoe.lace.end(side).wraps.any(wrap => wrap.at == at))
+    if is_wrapped or before.has_sock(at) { expect after.has_sock(at) }
+    expect after.pickups.count(pickup => pickup.at == at) == if after.has_sock(at) { 1 } else { 0 }
+  }
+}
+
 // A shoe that stays still in the open, even without leaning, must be hanging below what holds it.
 fn expect_not_frozen(chase: Chase) {
   var shoe = copy chase.shoe
@@ -143,6 +165,7 @@ fn flail(room: Room, steady_commands: Int, commands: [Command]) {
       if chase.status is not :running { break }
       expect_sound(chase)
       expect_wraps_follow(before, chase)
+      expect_socks_follow(before, chase)
       still = if chase.shoe.velocity.length() == 0 { still + 1 } else { 0 }
       if still > 5 { expect_not_frozen(chase) }
     }

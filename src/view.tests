@@ -207,6 +207,34 @@ test "the banner says which record was beaten" {
   expect screen.contains("fastest escape yet") and not screen.contains("fewest throws yet")
 }
 
+// A way through each room that picks all three socks.
+const sock_routes = [
+  "awwaaw>wd>saawwddw>d>a>",
+  ">a> dw>wwwdaaw^aa<w w<dwwwaawda",
+  ">a^va^awwww>dwadawdaawwwdda<d",
+  " aw^^>^dw>d<<avv> aw>wdwwwdwaa^a<a>>s<dwwdaawa",
+  ">as>>>^dwww>w><waawd<dwwwwd> a^aw>s^dwad>aa",
+  ">awaawaa aaswdwwasaw>aawwddwa<w< awwwsssds>>vvaa",
+]
+
+test "every room can be escaped with all three socks, at one key every 0.3 s" {
+  set_time_limit(120s)
+  var player = Player {}
+  _ = player.play("\r")
+  for number, room in house.rooms {
+    screen = player.follow(sock_routes[number])
+    chase = player.app.attempt?.chase else panic("the room is still showing")
+    expect chase.room == room and chase.status is :escaped and screen.contains("and 3 socks")
+
+    time = Size(10 * chase.ticks)
+    expect player.app.records.rooms.get(room.name)
+      == Best { milliseconds: time, throws: chase.throws, socks: 3, all_socks_milliseconds: time }
+    _ = player.play("\r")
+  }
+
+  expect row_of(player.screen(), "Landing") == "9.10s 6 3 9.10s"
+}
+
 // Escapes the Landing in 8.41 s with 7 throws and one sock.
 const landing_route = "dww>awdwwdawawdwwdwawaddwawwd"
 
@@ -230,6 +258,13 @@ test "the banner names each record that's beaten, and none that's only matched" 
   expect records_beaten(Score { ..same, throws: 8 }, landing_route) == ["fewest throws"]
   expect records_beaten(Score { ..same, milliseconds: 8420, socks: 3 }, landing_route)
     == ["fastest escape"]
+
+  full = Score { milliseconds: 9100, throws: 6, socks: 3 }
+  expect records_beaten(full, sock_routes[1]) == []
+  expect records_beaten(Score { ..full, milliseconds: 9110 }, sock_routes[1])
+    == ["fastest escape", "with all three"]
+  expect records_beaten(Score { milliseconds: 9110, throws: 7, socks: 2 }, sock_routes[1])
+    == ["fastest escape", "fewest throws", "most socks", "with all three"]
 }
 
 test "catching the knob where a sock hangs doesn't pick it" {

@@ -15,23 +15,30 @@ const brass = 0xffd24a
 const chalk = 0xb8bccb
 
 // `hand_speed` is in pixels a second, and the shoe starts on a surface at the height `ledge`.
-pub fn bare_room(name: Str, width: Int, wall: Rgb, ledge: Int, hand_speed: Int) -> Room {
-  var room = Room {
+pub fn empty_room(name: Str, width: Int, look: Look, ledge: Int, hand_speed: Int) -> Room {
+  Room {
     name,
     width: width * pixel,
     start: point(24, ledge - 2),
     hand_speed: hand_speed * pixel / 100,
-    look: Look { wall },
+    look,
   }
+}
 
+// An empty room with wallpaper, a skirting board and a door.
+pub fn bare_room(name: Str, width: Int, wall: Rgb, ledge: Int, hand_speed: Int) -> Room {
+  var room = empty_room(name, width, Look { wall }, ledge, hand_speed)
   for x in 4..width by 12 { backdrop(edit room, x, 0, x + 2, ground, wall + 0x060606) }
   backdrop(edit room, 0, ground - 2, width, ground, wall + 0x141414)
+  doorway(edit room, walnut)
+  room
+}
 
-  door = room.door() / pixel
-  backdrop(edit room, door - 2, 0, width, ground, walnut)
+pub fn doorway(edit room: Room, frame: Rgb) {
+  (door, width) = (room.door() / pixel, room.width / pixel)
+  backdrop(edit room, door - 2, 0, width, ground, frame)
   backdrop(edit room, door, 2, width, ground, 0xfff0b8)
   room.look.signs.push(Sign { at: point(door + 2, 18), text: "OUT »»", color: shadowed_wood })
-  room
 }
 
 // Scenery, which the shoe and the lace pass in front of.
@@ -71,7 +78,7 @@ pub fn socks(edit room: Room, places: [(Int, Int); socks_per_room]) {
 }
 
 // The shoe swings in front of a leg, and the lace can catch the knob near its top.
-fn leg(edit room: Room, x: Int, top: Int) {
+pub fn leg(edit room: Room, x: Int, top: Int) {
   backdrop(edit room, x - 1, top, x + 2, ground, shadowed_wood)
   catch_point(edit room, x, top + 2, "O")
 }

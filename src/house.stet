@@ -1,11 +1,23 @@
-// The rooms, in the order that the shoe flees through them.
+// The rooms, in the order that the shoe flees through them. The Garden comes after the house's six.
 import ./furnishing {
   backdrop, bare_room, bookshelf, chair, cupboard, dining_table, hook, lamp, oak, paint, porcelain,
   poster, puddle, sign, socks, solid, walnut, window,
 }
+import ./garden { garden }
 import ./room { Room }
 
-pub const rooms: List<Room> = [bedroom(), landing(), bathroom(), dining_room(), kitchen(), porch()]
+pub const rooms: List<Room> = [
+  bedroom(),
+  landing(),
+  bathroom(),
+  dining_room(),
+  kitchen(),
+  porch(),
+  garden(),
+]
+
+pub const porch_number = 5
+pub const garden_number = 6
 
 fn bedroom() -> Room {
   var room = bare_room("Bedroom", width: 184, wall: 0x232744, ledge: 24, hand_speed: 5)

@@ -59,7 +59,20 @@ test "plain hand-over-hand play picks at most one sock a room" {
 
 test "each room has a name of its own to keep its records under, as in earlier saves" {
   expect rooms.map(room => room.name)
-    == ["Bedroom", "Landing", "Bathroom", "Dining room", "Kitchen", "Porch"]
+    == ["Bedroom", "Landing", "Bathroom", "Dining room", "Kitchen", "Porch", "Garden"]
+  expect rooms[porch_number].name == "Porch" and rooms[garden_number].name == "Garden"
+}
+
+fn widest_gap(room: Room) -> Int? {
+  List.filled_by(room.hooks.size - 1, i => room.hooks[i + 1].x - room.hooks[i].x).max()
+}
+
+test "the Garden is the longest room, and alone has low hooks and a gap wider than the lace" {
+  (outdoors, indoors) = (rooms[garden_number], rooms[each(0..garden_number)])
+  expect outdoors.width >= indoors.width
+  expect widest_gap(outdoors) is some(leap) and leap > 56 * pixel
+  expect widest_gap(indoors) is some(gap) and gap < 40 * pixel
+  expect outdoors.hooks.any(low => indoors.hooks.all(hook => low.y >= hook.y + 4 * pixel))
 }
 
 fn inside(piece: Rect) -> Rect {

@@ -3,6 +3,7 @@ import extra/tui { Frame, Style }
 import ./app { Attempt }
 import ./chase { Chase }
 import ./geometry { pixel }
+import ./house
 import ./lace { Side, lace_length }
 import ./picture { color }
 import ./records { socks_per_room }
@@ -75,7 +76,8 @@ fn draw_gauge(edit frame: Frame, row: Int, chase: Chase) {
 fn escape_banner(attempt: Attempt, is_last_room: Bool) -> List<Text> {
   score = attempt.chase.score()
   throws = score.throws.with_noun("throw", "throws")
-  headline = if is_last_room { "FREE! No gym class today." } else { "ESCAPED!" }
+  is_outdoors = house.rooms[house.porch_number..].any(room => room.name == attempt.chase.room.name)
+  headline = if is_outdoors { "FREE! No gym class today." } else { "ESCAPED!" }
   socks = score.socks.with_noun("sock", "socks")
 
   var lines: List<Text> = [headline, "{stopwatch(score.milliseconds)}, {throws} and {socks}"]

@@ -17,6 +17,8 @@ pub data Sign { at: Point, text: Text, color: Rgb }
 // How a room is drawn, which has no effect on play. Later patches cover earlier ones.
 pub data Look {
   wall: Rgb = 0,
+  floor: Rgb = 0xa87c4a,
+  floor_shade: Rgb = 0x6b4a2b,
   scenery: List<Patch> = [],
   surfaces: List<Patch> = [],
   signs: List<Sign> = [],

@@ -54,15 +54,16 @@ fn Camera.string(edit self, from: Point, to: Point, color: Rgb, sag: Int = 0, sp
 fn ripple(phase: Int) -> Int { ((phase + 6).floor_mod(8) - 4).abs() - 2 }
 
 fn Camera.draw_room(edit self, room: Room, ticks: Int) {
-  for patch in room.look.scenery {
+  look = room.look
+  for patch in look.scenery {
     @each_pixel(patch.area, (edit picture, x, y) => picture.set_background(x, y, patch.color))
   }
 
-  for patch in room.look.surfaces {
+  for patch in look.surfaces {
     @each_pixel(patch.area, (edit picture, x, y) => picture.set_pixel(x, y, patch.color))
   }
 
-  for sign in room.look.signs { @write(sign.at, sign.text, sign.color) }
+  for sign in look.signs { @write(sign.at, sign.text, sign.color) }
 
   for x in 0..room.width / pixel {
     at = Point { x: x * pixel, y: floor }
@@ -71,8 +72,8 @@ fn Camera.draw_room(edit self, room: Room, ticks: Int) {
       @picture.set_background(column, y, 0x1f6fe0)
       @write(at, if ripple(x + ticks / 15) > 0 { "≈" } else { "~" }, 0xbfe4ff)
     } else {
-      @picture.set_pixel(column, y, if x % 14 == 0 { 0x6b4a2b } else { 0xa87c4a })
-      @picture.set_pixel(column, y + 1, 0x6b4a2b)
+      @picture.set_pixel(column, y, if x % 14 == 0 { look.floor_shade } else { look.floor })
+      @picture.set_pixel(column, y + 1, look.floor_shade)
     }
   }
 }

@@ -19,8 +19,9 @@ pub fn next_command(chase: Chase) -> Command {
   if pivot.y + end.free > 35 * pixel { return :reel_in }
   if shoe.is_hooked(lead.other()) { return :throw_or_let_go(lead.other()) }
 
-  is_last_hook = end.hook == chase.room.hooks.last()
-  if is_last_hook {
+  // It only lets go in mid-swing when the lace can't span the gap to any hook that's ahead.
+  hook = end.hook else panic("the lead is hooked")
+  if not chase.room.hooks.any(next => next.x > hook.x and next.distance(hook) <= 56 * pixel) {
     if shoe.at.x > pivot.x + 6 * pixel and shoe.velocity.x > 1000 { return :throw_or_let_go(lead) }
   } else {
     if end.hook == target { return :aim_farther }

@@ -173,7 +173,7 @@ test "the whole house can be escaped by the keyboard, and each room gets its own
     screen = player.escape(frames_per_key: 11)
     chase = player.app.attempt?.chase else panic("the room is still showing")
     expect chase.room == room and chase.status is :escaped
-    expect screen.contains(if room.name == "Porch" { "FREE!" } else { "ESCAPED!" })
+    expect screen.contains(if room.name is "Porch" | "Garden" { "FREE!" } else { "ESCAPED!" })
 
     expected[room.name] = Best {
       milliseconds: Size(10 * chase.ticks),
@@ -215,6 +215,7 @@ const sock_routes = [
   " aw^^>^dw>d<<avv> aw>wdwwwdwaa^a<a>>s<dwwdaawa",
   ">as>>>^dwww>w><waawd<dwwwwd> a^aw>s^dwad>aa",
   ">awaawaa aaswdwwasaw>aawwddwa<w< awwwsssds>>vvaa",
+  ">a>aa> d>aa<waadaawdw>w>aaddaw>d>> waaaw<a",
 ]
 
 test "every room can be escaped with all three socks, at one key every 0.3 s" {
@@ -304,7 +305,7 @@ test "the menu lists the records, and starts at the first room that has none" {
   expect row_of(player.screen(), "Bedroom") == "7.05s 3 0 -"
   expect row_of(player.screen(), "Landing") == "- - - -"
   expect player.app.selected == 1
-  expect player.play("{up}{up}\r").contains("Porch  ")
+  expect player.play("{up}{up}{up}\r").contains("Porch  ")
 }
 
 test "any room can be chosen from the start" {

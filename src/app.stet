@@ -5,6 +5,8 @@ import ./records { Best, Records, has_added }
 
 pub type RoomNumber = Int where 0 <= it < house.rooms.size
 
+const socks_to_open_garden = 10
+
 // `to_beat` is the room's records as they were when the attempt began.
 pub data Attempt { chase: Chase, to_beat: Best?, is_paused: Bool = false }
 
@@ -56,12 +58,20 @@ fn after_tick(take chase: Chase) -> Chase {
   chase
 }
 
-// Selects the first room that hasn't been escaped yet.
+// How many more socks the house's records need before this room opens.
+pub fn socks_needed(records: Records, number: RoomNumber) -> Size {
+  if number != house.garden_number { return 0 }
+  indoors = house.rooms[..house.garden_number]
+  socks = indoors.sum(room => Int(records.rooms.get(room.name)?.socks else 0))
+  Size(max(socks_to_open_garden - socks, 0))
+}
+
+// Selects the first room that's open and hasn't been escaped yet.
 pub fn App.new(take records: Records) -> App {
   claim identical(result.records, records) and result.attempt is none
 
-  selected = house.rooms.find_where(room => not records.rooms.has(room.name)) else 0
-  App { records, selected }
+  first = house.rooms.find_where(room => not records.rooms.has(room.name)) else 0
+  App { records, selected: if socks_needed(records, first) == 0 { first } else { 0 } }
 }
 
 pub fn App.select(edit self, step: Int) {
@@ -69,22 +79,26 @@ pub fn App.select(edit self, step: Int) {
 }
 
 pub fn App.start(edit self) {
+  if socks_needed(@records, @selected) > 0 { return }
   room = house.rooms[@selected]
   @attempt = Attempt { chase: Chase.new(room), to_beat: @records.rooms.get(room.name) }
 }
 
 pub fn App.show_menu(edit self) { @attempt = none }
 
-pub fn App.is_in_last_room(self) -> Bool { @selected == house.rooms.size - 1 }
+// The room that an escape leads to, or none if it leads to the menu.
+pub fn App.next_room(self) -> RoomNumber? {
+  next = try RoomNumber.of(@selected + 1)
+  if socks_needed(@records, next) == 0 { next } else { none }
+}
 
 // Once an attempt is over, goes on to the next room or tries this one again.
 pub fn App.carry_on(edit self) {
   match @attempt?.chase.status else return {
     :ready | :running => {}
     :soaked | :grabbed => @start()
-    :escaped if @is_in_last_room() => @show_menu()
     :escaped => {
-      @select(1)
+      @selected = @next_room() else return @show_menu()
       @start()
     }
   }

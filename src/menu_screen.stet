@@ -1,6 +1,6 @@
 // The title, the rooms with their records, and how to play.
 import extra/tui { Frame, Style }
-import ./app { App }
+import ./app { App, socks_needed }
 import ./house
 import ./picture { Picture }
 import ./play_screen { put_centered, stopwatch, too_narrow }
@@ -53,7 +53,14 @@ pub fn draw_menu(edit frame: Frame, app: App) {
   put_centered(edit frame, row, heading, Style { dim: true })
 
   for number, room in house.rooms {
-    line = table_row(room.name, records_text(app.records.rooms.get(room.name)))
+    needed = socks_needed(app.records, number)
+    details = if needed > 0 {
+      "  needs {needed.with_noun("more sock", "more socks")} from the house".pad_end(titles.size)
+    } else {
+      records_text(app.records.rooms.get(room.name))
+    }
+
+    line = table_row(room.name, details)
     put_centered(edit frame, row + 1 + number, line, Style { reverse: number == app.selected })
   }
 

@@ -1,6 +1,6 @@
 // The screen during a chase: a status line, the room, a gauge for the lace and a line of help.
 import extra/tui { Frame, Style }
-import ./app { Attempt }
+import ./app { Attempt, RoomNumber }
 import ./chase { Chase }
 import ./geometry { pixel }
 import ./house
@@ -73,7 +73,7 @@ fn draw_gauge(edit frame: Frame, row: Int, chase: Chase) {
   frame.append(" {end_state(chase, :right)} D", right)
 }
 
-fn escape_banner(attempt: Attempt, is_last_room: Bool) -> List<Text> {
+fn escape_banner(attempt: Attempt, next_room: RoomNumber?) -> List<Text> {
   score = attempt.chase.score()
   throws = score.throws.with_noun("throw", "throws")
   is_outdoors = house.rooms[house.porch_number..].any(room => room.name == attempt.chase.room.name)
@@ -91,16 +91,21 @@ fn escape_banner(attempt: Attempt, is_last_room: Bool) -> List<Text> {
     }
   }
 
-  lines.push("Enter {if is_last_room { "for the menu" } else { "for the next room" }}, R to retry")
+  onward = match next_room {
+    none => "the menu"
+    some(number) => if number == house.garden_number { "the Garden" } else { "the next room" }
+  }
+
+  lines.push("Enter for {onward}, R to retry")
   lines
 }
 
-fn banner(attempt: Attempt, is_last_room: Bool) -> List<Text> {
+fn banner(attempt: Attempt, next_room: RoomNumber?) -> List<Text> {
   match attempt.chase.status {
     :ready | :running => []
     :soaked => ["SPLOSH! Nobody runs far with a wet sole.", "Enter tries again"]
     :grabbed => ["GOTCHA! It's off to gym class.", "Enter tries again"]
-    :escaped => escape_banner(attempt, is_last_room)
+    :escaped => escape_banner(attempt, next_room)
   }
 }
 
@@ -130,12 +135,12 @@ fn draw_bottom_line(edit frame: Frame, row: Int, attempt: Attempt) {
   put_centered(edit frame, row, notice, Style { reverse: true, bold: true })
 }
 
-pub fn draw_play(edit frame: Frame, attempt: Attempt, is_last_room: Bool) {
+pub fn draw_play(edit frame: Frame, attempt: Attempt, next_room: RoomNumber?) {
   picture = draw_scene(attempt.chase, frame.columns, Size(max(frame.rows - 3, 0)))
   top = max((frame.rows - picture.rows - 3) / 2, 0)
   put_centered(edit frame, top, status_line(attempt), Style { bold: true })
   picture.show(edit frame, (frame.columns - picture.columns) / 2, top + 1)
   draw_gauge(edit frame, top + picture.rows + 1, attempt.chase)
   draw_bottom_line(edit frame, top + picture.rows + 2, attempt)
-  draw_banner(edit frame, top + 1 + picture.rows / 5, banner(attempt, is_last_room))
+  draw_banner(edit frame, top + 1 + picture.rows / 5, banner(attempt, next_room))
 }

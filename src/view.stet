@@ -71,7 +71,7 @@ pub fn show(edit app: App) {
   }
 
   ui.canvas((edit frame) => match app.attempt {
-    some(attempt) => draw_play(edit frame, attempt, app.is_in_last_room())
+    some(attempt) => draw_play(edit frame, attempt, app.next_room())
     none => draw_menu(edit frame, app)
   })
 }

@@ -2,7 +2,7 @@
 import ./chase { Chase }
 import ./geometry { pixel, point }
 import ./house
-import ./records { Best, Records, Score }
+import ./records { Best, Records, Score, SockCount }
 import ./steady_player
 
 const up = "\x1b[A"
@@ -168,12 +168,12 @@ test "the whole house can be escaped by the keyboard, and each room gets its own
   set_time_limit(120s)
   var player = Player {}, expected = Map<Text, Best>()
   _ = player.play("\r")
-  for room in house.rooms {
+  for room in house.rooms[..house.garden_number] {
     // The steady player doesn't win at every pace, but wins every room at three keys a second.
     screen = player.escape(frames_per_key: 11)
     chase = player.app.attempt?.chase else panic("the room is still showing")
     expect chase.room == room and chase.status is :escaped
-    expect screen.contains(if room.name is "Porch" | "Garden" { "FREE!" } else { "ESCAPED!" })
+    expect screen.contains(if room.name == "Porch" { "FREE!" } else { "ESCAPED!" })
 
     expected[room.name] = Best {
       milliseconds: Size(10 * chase.ticks),
@@ -308,11 +308,66 @@ test "the menu lists the records, and starts at the first room that has none" {
   expect player.play("{up}{up}{up}\r").contains("Porch  ")
 }
 
-test "any room can be chosen from the start" {
-  number = each(0..house.rooms.size)
+test "any room of the house can be chosen from the start" {
+  number = each(0..house.garden_number)
   var player = Player {}
   expect player.play("{each(down, "s").repeat(number)}\r").contains("{house.rooms[number].name}  ")
   expect player.app.attempt?.chase.room == house.rooms[number]
+}
+
+// Records in which the first few rooms have been escaped, with these socks.
+fn with_socks(counts: [SockCount]) -> Records {
+  var records = Records.new()
+  for number, socks in counts {
+    records.add(house.rooms[number].name, Score { milliseconds: 20_000, throws: 20, socks })
+  }
+
+  records
+}
+
+test "a shut Garden says what it needs, isn't selected at first and can't be started" {
+  var player = Player { app: App.new(with_socks([2, 2, 2, 1, 1, 1])) }
+  expect player.app.selected == 0
+  expect row_of(player.play(up), "Garden") == "needs 1 more sock from the house"
+  expect player.play(each("\r", " ", "r")).contains("Fastest escape") and player.app.attempt is none
+}
+
+test "the Garden opens at ten socks, of which none may be its own or an unknown room's" (
+  counts: [SockCount; 7],
+) {
+  var records = with_socks(counts)
+  records.add("Attic", Score { milliseconds: 5000, throws: 5, socks: 3 })
+  var player = Player { app: App.new(records) }
+  needed = 10 - counts[..6].sum(socks => Int(socks))
+  expect row_of(player.screen(), "Garden").starts_with("needs {needed} more") == (needed > 0)
+  _ = player.play("{up}{each("\r", " ")}")
+  expect (player.app.attempt?.chase.room.name == "Garden") == (needed <= 0)
+}
+
+// Escapes the Porch with two socks.
+const two_sock_porch = ">a>  a>aaa> aas>dwa>sw waww>daa<a>a>aa>a"
+
+test "the Porch leads to the Garden only if that's open, counting the escape itself" {
+  var player = Player { app: App.new(with_socks([2, 2, 2, 1, 1, 1])) }
+  _ = player.play("{up}{up}\r")
+  shut = player.escape(frames_per_key: 11)
+  expect shut.contains("and 1 sock") and shut.contains("Enter for the menu")
+  expect player.play("\r").contains("needs 1 more sock")
+
+  _ = player.play("\r")
+  open = player.follow(two_sock_porch)
+  expect open.contains("FREE!") and open.contains("and 2 socks")
+  expect open.contains("Enter for the Garden")
+  expect player.play("\r").contains("Garden  ") and player.app.attempt?.chase.status == :ready
+
+  last = player.escape()
+  expect last.contains("FREE!") and last.contains("Enter for the menu")
+  expect player.play("\r").contains("Fastest escape") and player.app.records.rooms.has("Garden")
+}
+
+test "an open Garden that hasn't been escaped is selected after the house" {
+  expect App.new(with_socks([2, 2, 2, 1, 1, 2])).selected == house.garden_number
+  expect App.new(with_socks([3, 3, 3, 1])).selected == 4
 }
 
 test "Q only pauses a chase, and quits the second time" {

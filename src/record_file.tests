@@ -33,7 +33,11 @@ fn start_game() -> HostProcess {
 
 fn escape_bedroom(games: [HostProcess]) {
   for game in games { game.type_text("\r") }
-  for key in route.chars {
+  escape(games, route)
+}
+
+fn escape(games: [HostProcess], keys: Str) {
+  for key in keys.chars {
     for game in games {
       game.type_text(if key == '>' { "\x1b[C" } else { "{key}" })
     }
@@ -130,6 +134,69 @@ test "a damaged file is reported and left alone" with scenarios {
     escape_bedroom([running])
     expect quit(running) == 1 and running.terminal_output().contains("can't save the records")
     expect read_file(file) == "oops"
+  })
+}
+
+// Whether the menu has this row, however it's spaced.
+fn lists(game: HostProcess, row: Str) -> Bool {
+  var pane = tui.Pane.new(80, 24, 0)
+  _ = pane.push(game.terminal_output().bytes)
+  pane.frame(0).text().lines().any(line => line.words().list().join(" ") == row)
+}
+
+test "socks are added to a file from before them, and are there in the next game" with scenarios {
+  run_as_written()  // The route needs each key to come on time.
+  on_machine(() => {
+    write_file(file, `{"rooms":{"Landing":{"milliseconds":9000,"throws":6}}}`)
+    first = start_game()
+    expect lists(first, "Landing 9.00s 6 0 -")
+    expect lists(first, "Garden needs 10 more socks from the house")
+
+    first.type_text("s\r")
+    escape([first], "dww>awdwwdawawdwwdwawaddwawwd")
+    expect shows(first, "8.41s, 7 throws and 1 sock") and quit(first) == 0
+
+    second = start_game()
+    expect lists(second, "Landing 8.41s 6 1 -")
+    expect lists(second, "Garden needs 9 more socks from the house")
+    expect quit(second) == 0
+  })
+}
+
+test "the escape that opens the Garden leaves it open in the next game" with scenarios {
+  run_as_written()
+  on_machine(() => {
+    var records = Records.new()
+    for room in ["Bathroom", "Kitchen", "Porch"] {
+      records.add(room, Score { milliseconds: 20_000, throws: 12, socks: 3 })
+    }
+
+    write_file(file, json.encode(records))
+    first = start_game()
+    first.type_text("s\r")
+    escape([first], "dww>awdwwdawawdwwdwawaddwawwd")
+    expect quit(first) == 0
+
+    second = start_game()
+    second.type_text("w\r")
+    expect shows(second, "Garden  ") and shows(second, "0/3 socks") and quit(second) == 0
+  })
+}
+
+test "one game's socks and another's speed aren't taken for one escape" with scenarios {
+  slow = Score { milliseconds: 20_000, throws: 12, socks: 3 }
+  fast = Score { milliseconds: 10_000, throws: 14, socks: 0 }
+  var contents: List<u8>? = none
+  for score in each([slow, fast], [fast, slow]) {
+    var records = Records.new()
+    records.add("Kitchen", score)
+    contents = updated(contents, records)
+  }
+
+  on_machine(() => {
+    write_file(file, contents else panic("it was saved twice"))
+    third = start_game()
+    expect lists(third, "Kitchen 10.00s 12 3 20.00s") and quit(third) == 0
   })
 }
 

@@ -27,6 +27,25 @@ pub type App {
     }
   }
 
+  // Nobody is ever in the Garden without ten socks from the house, and it never shuts again.
+  claim if @attempt is some(now) and now.chase.room.name == "Garden" { house_socks(@records) >= 10 }
+  claim every method { house_socks(@records) >= house_socks(old @records) }
+
+spec fn socks_in(records: Records, room: Str) -> Int { records.rooms.get(room)?.socks else 0 }
+
+spec fn house_socks(records: Records) -> Int {
+  socks_in(records, "Bedroom")
+    + socks_in(records, "Landing")
+    + socks_in(records, "Bathroom")
+    + socks_in(records, "Dining room")
+    + socks_in(records, "Kitchen")
+    + socks_in(records, "Porch")
+}
+
+spec fn is_open(records: Records, number: RoomNumber) -> Bool {
+  house.rooms[number].name != "Garden" or house_socks(records) >= 10
+}
+
 // If a chase that was running has now escaped, its own time, throws and socks have gone to its own
 // room. Otherwise the records are as they were.
 spec fn is_fairly_recorded(before: App, after: App) -> Bool {
@@ -60,6 +79,8 @@ fn after_tick(take chase: Chase) -> Chase {
 
 // How many more socks the house's records need before this room opens.
 pub fn socks_needed(records: Records, number: RoomNumber) -> Size {
+  claim result == if is_open(records, number) { 0 } else { 10 - house_socks(records) }
+
   if number != house.garden_number { return 0 }
   indoors = house.rooms[..house.garden_number]
   socks = indoors.sum(room => Int(records.rooms.get(room.name)?.socks else 0))
@@ -69,6 +90,7 @@ pub fn socks_needed(records: Records, number: RoomNumber) -> Size {
 // Selects the first room that's open and hasn't been escaped yet.
 pub fn App.new(take records: Records) -> App {
   claim identical(result.records, records) and result.attempt is none
+  claim is_open(records, result.selected)
 
   first = house.rooms.find_where(room => not records.rooms.has(room.name)) else 0
   App { records, selected: if socks_needed(records, first) == 0 { first } else { 0 } }
@@ -79,6 +101,15 @@ pub fn App.select(edit self, step: Int) {
 }
 
 pub fn App.start(edit self) {
+  // An open room always starts, and a shut one never does.
+  claim if is_open(old @records, old @selected) {
+    @attempt is some(now)
+      and now.chase.is_fresh()
+      and identical(now.chase.room, house.rooms[old @selected])
+  } else {
+    identical(self, old self)
+  }
+
   if socks_needed(@records, @selected) > 0 { return }
   room = house.rooms[@selected]
   @attempt = Attempt { chase: Chase.new(room), to_beat: @records.rooms.get(room.name) }

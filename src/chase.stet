@@ -1,6 +1,6 @@
 // One attempt at one room: the shoe, the hand behind it, and what the player asks for.
 import ./geometry { Point, pixel }
-import ./lace { Side, continues, has_same_hooks, share }
+import ./lace { Side, continues, has_same_hooks, has_wrapped, share }
 import ./records { Score, SockCount }
 import ./room { Room, floor }
 import ./shoe { Lean, Shoe, has_room_for_shoe, is_catch, radius }
@@ -81,6 +81,17 @@ pub type Chase {
   // Only a command catches or lets go of a hook.
   claim every pub method except [obey] { has_same_hooks(old @shoe.lace, @shoe.lace) }
 
+  // No sock is ever lost, and no key picks one, not even by catching its hook.
+  claim every method {
+    every at: Point {
+      if has_wrapped(old @shoe.lace, at) { has_wrapped(@shoe.lace, at) }
+    }
+  }
+
+  claim every pub method except [tick] {
+    @shoe.lace.wrapped_places == old @shoe.lace.wrapped_places
+  }
+
 pub spec fn Chase.is_fresh(self) -> Bool {
   @status is :ready
     and @ticks == 0
@@ -88,6 +99,7 @@ pub spec fn Chase.is_fresh(self) -> Bool {
     and @shoe.at == @room.start
     and @shoe.lace.left.hook is none
     and @shoe.lace.right.hook is none
+    and every at: Point { not has_wrapped(@shoe.lace, at) }
 }
 
 pub fn Chase.new(room: Room) -> Chase {
@@ -106,9 +118,17 @@ pub fn Chase.score(self) -> Score {
 }
 
 // Whether the sock that hangs at this place has been picked.
-pub fn Chase.has_sock(self, place: Point) -> Bool { @shoe.lace.wrapped_places.has(place) }
+pub fn Chase.has_sock(self, place: Point) -> Bool {
+  claim result == has_wrapped(@shoe.lace, place)
 
-pub fn Chase.socks(self) -> SockCount { SockCount(@room.socks.count(place => @has_sock(place))) }
+  @shoe.lace.wrapped_places.has(place)
+}
+
+pub fn Chase.socks(self) -> SockCount {
+  claim result == @room.socks.count(place => has_wrapped(@shoe.lace, place))
+
+  SockCount(@room.socks.count(place => @has_sock(place)))
+}
 
 // The hook that throws are aimed at.
 pub fn Chase.target(self) -> Point { @room.hooks[@aim] }

@@ -48,6 +48,14 @@ pub type Lace {
   claim leads_to(@left_history, @left.wraps) and leads_to(@right_history, @right.wraps)
   claim every method { continues(old self, self) }
 
+  // A place is remembered exactly when a wrap has been made there, so no wrap is overlooked.
+  claim every at: Point { @wrapped_places.has(at) == has_wrapped(self, at) }
+  claim every wrap in @left.wraps { @wrapped_places.has(wrap.at) }
+  claim every wrap in @right.wraps { @wrapped_places.has(wrap.at) }
+
+  // Only making a wrap changes what's remembered.
+  claim every method except [wrap] { @wrapped_places == old @wrapped_places }
+
   // Wraps are only ever added or removed at the newest end of the list.
   claim every method {
     is_stack_change(old @left.wraps, @left.wraps)
@@ -78,6 +86,15 @@ spec fn leads_to(history: [Event], wraps: [Wrap]) -> Bool {
     :made(wrap) => wraps.last() == wrap and leads_to(earlier, wraps[..wraps.size - 1])
     :undone(wrap) => leads_to(earlier, wraps + [wrap])
   }
+}
+
+// Whether either end has ever made a wrap at this place.
+pub spec fn has_wrapped(lace: Lace, at: Point) -> Bool {
+  has_made(lace.left_history, at) or has_made(lace.right_history, at)
+}
+
+spec fn has_made(history: [Event], at: Point) -> Bool {
+  any event in history { event is :made(wrap) and wrap.at == at }
 }
 
 // Whether `after` is the same lace at a later time, and not a new one or a copy from the past.

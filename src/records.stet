@@ -88,6 +88,11 @@ pub fn Best.combined(self, other: Best) -> Best {
 }
 
 fn Records.improve(edit self, room: Str, offered: Best) {
+  claim is_better_of((old @rooms).get(room), offered, @rooms.get(room))
+  claim every other: Text {
+    if other != room { @rooms.get(other) == (old @rooms).get(other) }
+  }
+
   edit best = @rooms.get_or_insert(room, offered)
   best = best.combined(offered)
 }
@@ -123,7 +128,14 @@ spec fn is_faster_of(a: Size?, b: Size?, best: Size?) -> Bool {
 pub fn Records.merge(edit self, other: Records) {
   claim is_best_of(old self, other, self)
 
-  for room, best in other.rooms { @improve(room, best) }
+  for room, best in other.rooms {
+    invariant every name: Text {
+      merged_so_far = if _rest.has(name) { none } else { other.rooms.get(name) }
+      is_better_of((old self).rooms.get(name), merged_so_far, @rooms.get(name))
+    }
+
+    @improve(room, best)
+  }
 }
 
 test "time and throws are kept separately, for each room" {

@@ -182,7 +182,7 @@ fn Camera.mark_edge(edit self, target: Point) {
   (x, y) = @locate(target)
   (edge_x, edge_y) = (max(min(x, @picture.columns - 1), 0), max(min(y, 2 * @picture.rows - 1), 0))
   arrow = edge_arrow((x - edge_x).sign(), (y - edge_y).sign()) else return
-  @picture.stamp(edge_x, edge_y, arrow, ink: 0x101018, background: 0xffd24a)
+  @picture.stamp(edge_x, edge_y, arrow, ink: 0xffffff, background: 0x101018)
 }
 
 // 1 if the shoe faces the door, and -1 if it doesn't.

@@ -187,6 +187,17 @@ test "a sock is kept after letting go" {
   expect not ended.shoe.is_hooked(:right) and ended.socks() == 1
 }
 
+test "a wrap that's made and undone within one tick picks its sock" {
+  (left, right): (Command, Command) = (:throw_or_let_go(:left), :throw_or_let_go(:right))
+  commands = [right, :reel_in, :reel_in, :lean(:forward), left, :pay_out, :pay_out]
+
+  // Reeling pulls the left end onto the bookshelf's far corner, and it drops off again at once.
+  _ = watch(house.rooms[1], commands, chase => {
+    if chase.ticks <= 195 { expect chase.shoe.lace.left.wraps.is_empty() }
+    expect chase.has_sock(point(60, 12)) == (chase.ticks >= 195)
+  })
+}
+
 test "a swing that never wraps picks no sock" {
   ended = watch(house.rooms[1], [:throw_or_let_go(:right), :reel_in, :reel_in, :reel_in], chase => {
     expect chase.shoe.lace.right.wraps.is_empty() and chase.socks() == 0

@@ -29,7 +29,8 @@ None.
   lace may be drawn behind furniture.
 - Each room has three socks, each on its own corner, hook or knob. They block nothing, can't be aimed
   at, and hide no hook or brackets. Plain hand-over-hand play picks at most one a room.
-- Touching a sock or catching its hook doesn't pick it. It stays mine when its wrap comes undone.
+- Touching a sock or catching its hook doesn't pick it. Even the briefest wrap does, and it stays
+  mine when that wrap comes undone.
 - The aim moves on when its hook is caught, or is left six pixels behind.
 - A press of an arrow lasts 0.4 s, and one of W or S lasts 0.18 s. Reeling stops if the shoe jams.
 - The clock and the hand start at the first key that isn't aiming. The clock counts the game's own
@@ -41,13 +42,14 @@ None.
 - The Garden is at least as long as the Porch. While it's shut, it can be selected but not started,
   and the menu shows how many more socks it needs.
 - After a Porch escape, Enter goes to the Garden if it's open, counting that escape, and otherwise to
-  the menu. After a Garden escape, it goes to the menu.
+  the menu. After a Garden escape, it goes to the menu. The banner says FREE! after both.
 - The four records may come from different escapes, and socks from different escapes don't add up.
   Records from before socks load with no socks.
 - The escape banner gives the socks, and names each record beaten. A room's first escape beats none.
   After that, a first time with all three socks counts as beating that record.
 - Everything fits 80 by 24. If the status line, the gauge or the help doesn't fit, the bottom line
-  says so, and the game goes on. A pause is shown on that line too, and never over the room.
+  says so, and the game goes on. A pause is shown on that line too, and never over the room. The
+  menu says so if its table doesn't fit.
 - When the target is off the screen, an arrow marks the edge that it's beyond.
 - Q pauses a chase that's under way, and quits at any other time.
 - If the records can't be read, the game exits with 1 and leaves the file alone. If they can't be

@@ -1,7 +1,10 @@
 # Notes
 
 ## Open questions about the spec
-None.
+- Should a shut Garden be open to practice? "Let me practice without the hand" has T start whichever
+  room is selected, and Enter go on to the next room in the list. But rule 9 lets nobody play the
+  Garden before ten socks, and the ticket doesn't name it. So rule 9 stands: T does nothing on a shut
+  Garden, and a Porch practice then leads to the menu.
 
 ## Rules that must always hold
 1. The lace never grows or shrinks: the two free ends and the wrapped parts add up to one length.
@@ -11,9 +14,12 @@ None.
 5. The lace holds me until I let go. It doesn't stretch, and neither it nor the shoe goes through
    furniture.
 6. Every room can be escaped with all three of its socks, at four keys a second or fewer.
-7. All four records only ever get better, and only by an escape from that room.
+7. All four records only ever get better, and only by a real escape from that room.
 8. A sock is mine exactly when my lace has wrapped its place in this attempt, and it counts once.
 9. The Garden can be played exactly when my sock records for the six house rooms total ten or more.
+10. A practice never changes a record, in the game or in the file, and every real escape is recorded.
+11. The same keys at the same moments do the same in a practice as in a real chase, for as long as the
+    hand wouldn't have grabbed me.
 
 ## Other rules
 - A throw lands at once. It catches a hook within two pixels of its line, unless furniture is in the
@@ -39,14 +45,20 @@ None.
   then drawn at the edge of the screen. The door counts at any height too.
 - Every house room can be played from the start. The game begins at the first room that's open and
   hasn't been escaped, or else at the Bedroom.
-- The Garden is at least as long as the Porch. While it's shut, it can be selected but not started,
-  and the menu shows how many more socks it needs.
+- The Garden is at least as long as the Porch. While it's shut, it can be selected but not started
+  or practiced, and the menu shows how many more socks it needs.
 - After a Porch escape, Enter goes to the Garden if it's open, counting that escape, and otherwise to
   the menu. After a Garden escape, it goes to the menu. The banner says FREE! after both.
 - The four records may come from different escapes, and socks from different escapes don't add up.
   Records from before socks load with no socks.
 - The escape banner gives the socks, and names each record beaten. A room's first escape beats none.
   After that, a first time with all three socks counts as beating that record.
+- In the menu, T starts a practice of the selected room, escaped or not. It does nothing anywhere else.
+- A practice has no hand, in the room or on the track, and its status line says "practice" in place of
+  my best. At the door, its banner has the usual headline and score, says that it was a practice, and
+  names no record.
+- I stay in practice until I'm back at the menu. R and Enter lead to the same rooms as in a real
+  chase, but a practice's socks never count toward opening the Garden.
 - Everything fits 80 by 24. If the status line, the gauge or the help doesn't fit, the bottom line
   says so, and the game goes on. A pause is shown on that line too, and never over the room. The
   menu says so if its table doesn't fit.

@@ -1,4 +1,4 @@
-// One attempt at one room: the shoe, the hand behind it, and what the player asks for.
+// One attempt at one room: the shoe, any hand behind it, and what the player asks for.
 import ./geometry { Point, pixel }
 import ./lace { Side, continues, has_same_hooks, has_wrapped, share }
 import ./records { Score, SockCount }
@@ -31,6 +31,9 @@ pub type Command =
   | aim_farther
   | aim_nearer
 
+// A practice is a chase with no hand.
+pub type Mode = real | practice
+
 pub type Status = ready | running | escaped | soaked | grabbed
 
 // The latest throw, and the tick when it was made.
@@ -42,7 +45,7 @@ pub data Pickup { at: Point, tick: Size }
 pub type Chase {
   pub readonly room: Room,
   pub readonly shoe: Shoe,
-  pub readonly hand: Point,
+  pub readonly hand: Point?,
   pub readonly status: Status = :ready,
   pub readonly ticks: Size = 0,
   pub readonly throws: Size = 0,
@@ -102,11 +105,15 @@ pub spec fn Chase.is_fresh(self) -> Bool {
     and every at: Point { not has_wrapped(@shoe.lace, at) }
 }
 
-pub fn Chase.new(room: Room) -> Chase {
+pub fn Chase.new(room: Room, mode: Mode = :real) -> Chase {
   claim identical(result.room, room) and result.is_fresh()
 
-  hand = Point { x: room.start.x - head_start, y: room.start.y }
-  Chase { room, shoe: Shoe.new(room.start), hand }
+  behind = Point { x: room.start.x - head_start, y: room.start.y }
+  Chase { room, shoe: Shoe.new(room.start), hand: if mode is :real { behind } else { none } }
+}
+
+pub fn Chase.mode(self) -> Mode {
+  if @hand is none { :practice } else { :real }
 }
 
 pub fn Chase.is_over(self) -> Bool { @status is :escaped | :soaked | :grabbed }
@@ -216,9 +223,10 @@ fn Chase.move_shoe(edit self) {
 
 // Nothing stops the hand, and it's never far from the shoe's height.
 fn Chase.move_hand(edit self) {
-  lag = max(@shoe.at.x - @hand.x - hurry_distance, 0)
-  @hand.x += @room.hand_speed + lag / 200
-  @hand.y += (@shoe.at.y - @hand.y) / 16
+  edit hand = @hand else return
+  lag = max(@shoe.at.x - hand.x - hurry_distance, 0)
+  hand.x += @room.hand_speed + lag / 200
+  hand.y += (@shoe.at.y - hand.y) / 16
 }
 
 // This is only for the flourish. It's the lace that knows which socks have been picked.
@@ -236,7 +244,7 @@ fn Chase.judge(self) -> Status {
 
   is_low = at.y + radius >= floor - puddle_depth
   if is_low and @room.puddles.any(puddle => puddle.left <= at.x <= puddle.right) { return :soaked }
-  if at.x - @hand.x <= grab_distance { :grabbed } else { :running }
+  if @hand is some(hand) and at.x - hand.x <= grab_distance { :grabbed } else { :running }
 }
 
 pub fn Chase.tick(edit self) {

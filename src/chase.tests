@@ -1,6 +1,7 @@
 import ./geometry { point, rect }
 import ./house
 import ./room { Puddle }
+import ./steady_player
 
 const dry = Room {
   width: 120 * pixel,
@@ -62,7 +63,7 @@ test "the hand and the door count at any height" {
 
 test "a hand that's far behind hurries" {
   escaped = run_forward(Room { ..dry, hand_speed: 0 })
-  expect 36 * pixel < escaped.shoe.at.x - escaped.hand.x < 80 * pixel
+  expect escaped.hand is some(hand) and 36 * pixel < escaped.shoe.at.x - hand.x < 80 * pixel
 }
 
 test "a press of an arrow lasts 0.4 s" {
@@ -213,4 +214,36 @@ test "catching a sock's hook, or running through it, neither picks it nor stops 
 
   ended = watch(room, [:throw_or_let_go(:left), :reel_in, :reel_in, :reel_in], _ => {})
   expect ended.shoe.lace.left.hook == point(40, 37) and ended.socks() == 0
+}
+
+test "nothing grabs a shoe that dawdles in a practice, or runs back to the wall" {
+  var chase = Chase.new(dry, :practice)
+  lean = each<Lean>(:upright, :backward)
+  for _ in 0..100 {
+    chase.obey(:lean(lean))
+    chase.wait(40)
+  }
+
+  expect chase is Chase { status: :running, ticks: 4000, hand: none, .. }
+}
+
+type Pace = Int where 1 <= it <= 60
+
+// The steady player presses a key every `pace` ticks, apart from the slips.
+test "the same keys do the same in a practice, until the hand would grab" (
+  pace: Pace,
+  slips: [Command?],
+) {
+  for room in house.rooms {
+    var real = Chase.new(room), practice = Chase.new(room, :practice)
+    for turn in 0..60 {
+      command = (slips.get(turn) else none) else steady_player.next_command(real)
+      real.obey(command)
+      practice.obey(command)
+      real.wait(pace)
+      practice.wait(pace)
+      if real.status is :grabbed { break }
+      expect practice == Chase { ..real, hand: none }
+    }
+  }
 }

@@ -27,11 +27,13 @@ pub fn put_centered(edit frame: Frame, row: Int, text: Str, style: Style = Style
 
 // How far the hand and the shoe have come.
 fn track(chase: Chase) -> Text {
-  hand = chase.hand.x * track_width / chase.room.width
+  hand = chase.hand.map(at => at.x * track_width / chase.room.width)
   shoe = chase.shoe.at.x * track_width / chase.room.width
-  List
-    .filled_by(track_width, at => if at == shoe { "●" } else if at <= hand { "═" } else { "·" })
-    .join("")
+  cells = List.filled_by(track_width, at => {
+    if at == shoe { "●" } else if hand is some(reach) and at <= reach { "═" } else { "·" }
+  })
+
+  cells.join("")
 }
 
 fn sock_tally(chase: Chase) -> Text { "{chase.socks()}/{socks_per_room} socks" }

@@ -199,9 +199,10 @@ fn Camera.draw_shoe(edit self, chase: Chase) {
 }
 
 fn Camera.draw_hand(edit self, chase: Chase) {
+  hand = chase.hand else return
   is_closed = chase.status is :grabbed or chase.ticks / 30 % 3 == 2
   sprite = if is_closed { sprites.closed_hand } else { sprites.open_hand }
-  (fingertips, y) = @locate(chase.hand)
+  (fingertips, y) = @locate(hand)
 
   // While it's far behind, its fingers still poke in at the edge.
   wrist = max(fingertips, 1) + 3 - sprite[0].size

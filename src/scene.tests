@@ -66,11 +66,25 @@ test "the hand is in sight even when it's far behind" {
   chase.obey(:throw_or_let_go(:right))
   chase.obey(:lean(:forward))
   for _ in 0..145 { chase.tick() }  // The fingers are spread at this tick.
-  expect chase.shoe.at.x - chase.hand.x > 40 * pixel
+  expect chase.hand is some(hand) and chase.shoe.at.x - hand.x > 40 * pixel
   expect text_of(chase)
     .lines()[..20]
     .any(line => line.starts_with("▀▀▀") or line.starts_with("▄▄▄"))
 }
+
+test "a practice shows no hand, not even at the edge" {
+  room = Room { width: 300 * pixel, start: point(100, 38), hooks: [point(280, 4)] }
+  var real = Chase.new(room), practice = Chase.new(room, :practice)
+  for _ in 0..10 {
+    // Nothing but the hand is this far behind the shoe, and above the floor.
+    expect text_of(real).lines()[..20].any(line => not is_blank_at_edge(line))
+    expect text_of(practice).lines()[..20].all(line => is_blank_at_edge(line))
+    real.press(:lean(:forward), 30)
+    practice.press(:lean(:forward), 30)
+  }
+}
+
+fn is_blank_at_edge(line: Str) -> Bool { line.char_list().first_items(10).all(cell => cell == ' ') }
 
 test "the scene can be drawn at any size, at any moment of a swing" (
   columns: u8,

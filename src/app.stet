@@ -1,5 +1,5 @@
 // The state of the whole program. This module knows nothing about the terminal.
-import ./chase { Chase, Command }
+import ./chase { Chase, Command, Mode }
 import ./house
 import ./records { Best, Records, has_added }
 
@@ -7,7 +7,7 @@ pub type RoomNumber = Int where 0 <= it < house.rooms.size
 
 const socks_to_open_garden = 10
 
-// `to_beat` is the room's records as they were when the attempt began.
+// `to_beat` is the room's records as they were when the attempt began. A practice has none to beat.
 pub data Attempt { chase: Chase, to_beat: Best?, is_paused: Bool = false }
 
 // The menu is showing whenever there's no attempt.
@@ -16,7 +16,7 @@ pub type App {
   pub readonly selected: RoomNumber,
   pub readonly attempt: Attempt? = none,
 }
-  // The records change only at the moment of an escape, and every escape is recorded.
+  // The records change only at the moment of a real escape, and every real escape is recorded.
   claim every method { is_fairly_recorded(old self, self) }
 
   // A chase is only ever replaced by a fresh one, in the room that's selected.
@@ -46,10 +46,11 @@ spec fn is_open(records: Records, number: RoomNumber) -> Bool {
   house.rooms[number].name != "Garden" or house_socks(records) >= 10
 }
 
-// If a chase that was running has now escaped, its own time, throws and socks have gone to its own
-// room. Otherwise the records are as they were.
+// If a real chase that was running has now escaped, its own time, throws and socks have gone to its
+// own room. Otherwise the records are as they were.
 spec fn is_fairly_recorded(before: App, after: App) -> Bool {
   if before.attempt is some(was)
+      and was.chase.mode() is :real
       and was.chase.status is :running
       and after.attempt is some(now)
       and now.chase.status is :escaped {
@@ -100,11 +101,12 @@ pub fn App.select(edit self, step: Int) {
   @selected = (@selected + step).floor_mod(house.rooms.size)
 }
 
-pub fn App.start(edit self) {
-  // An open room always starts, and a shut one never does.
+pub fn App.start(edit self, mode: Mode) {
+  // An open room always starts, and a shut one never does, even for a practice.
   claim if is_open(old @records, old @selected) {
     @attempt is some(now)
       and now.chase.is_fresh()
+      and now.chase.mode() == mode
       and identical(now.chase.room, house.rooms[old @selected])
   } else {
     identical(self, old self)
@@ -112,7 +114,13 @@ pub fn App.start(edit self) {
 
   if socks_needed(@records, @selected) > 0 { return }
   room = house.rooms[@selected]
-  @attempt = Attempt { chase: Chase.new(room), to_beat: @records.rooms.get(room.name) }
+  to_beat = if mode is :real { @records.rooms.get(room.name) } else { none }
+  @attempt = Attempt { chase: Chase.new(room, mode), to_beat }
+}
+
+// Starts the room afresh, and a practice stays a practice.
+pub fn App.retry(edit self) {
+  if @attempt?.chase.mode() is some(mode) { @start(mode) }
 }
 
 pub fn App.show_menu(edit self) { @attempt = none }
@@ -125,12 +133,14 @@ pub fn App.next_room(self) -> RoomNumber? {
 
 // Once an attempt is over, goes on to the next room or tries this one again.
 pub fn App.carry_on(edit self) {
-  match @attempt?.chase.status else return {
+  attempt = @attempt else return
+  mode = attempt.chase.mode()
+  match attempt.chase.status {
     :ready | :running => {}
-    :soaked | :grabbed => @start()
+    :soaked | :grabbed => @start(mode)
     :escaped => {
       @selected = @next_room() else return @show_menu()
-      @start()
+      @start(mode)
     }
   }
 }
@@ -169,7 +179,7 @@ pub fn App.tick(edit self) {
   if not @is_moving() { return }
   edit attempt = @attempt else panic("something is moving")
   attempt.chase.tick()
-  if attempt.chase.status is :escaped {
+  if attempt.chase.status is :escaped and attempt.chase.mode() is :real {
     @records.add(attempt.chase.room.name, attempt.chase.score())
   }
 }

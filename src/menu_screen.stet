@@ -69,6 +69,9 @@ pub fn draw_menu(edit frame: Frame, app: App) {
     put_centered(edit frame, row - 1, too_narrow, Style { reverse: true, bold: true })
   }
 
-  put_centered(edit frame, row, "↑↓ choose   Enter bolt   Q quit", Style { bold: true })
+  put_centered(edit frame, row, "↑↓ choose   Enter bolt   T practice   Q quit", Style {
+    bold: true,
+  })
+
   for offset, line in instructions { put_centered(edit frame, row + 2 + offset, line.pad_end(72)) }
 }

@@ -38,13 +38,18 @@ fn track(chase: Chase) -> Text {
 
 fn sock_tally(chase: Chase) -> Text { "{chase.socks()}/{socks_per_room} socks" }
 
+// What the attempt is for, which ends the status line.
+fn goal(attempt: Attempt) -> Text {
+  if attempt.chase.mode() is :practice { return "  practice" }
+  best = attempt.to_beat else return ""
+  "  best {stopwatch(best.milliseconds)}, {best.throws}"
+}
+
 fn status_line(attempt: Attempt) -> Text {
   chase = attempt.chase
   time = stopwatch(chase.score().milliseconds).pad_start(7)
   throws = chase.throws.with_noun("throw", "throws").pad_end(9)
-  best = attempt.to_beat.map(record => "  best {stopwatch(record.milliseconds)}, {record.throws}")
-    else ""
-  "{chase.room.name}  {track(chase)} {time}  {throws}  {sock_tally(chase)}{best}"
+  "{chase.room.name}  {track(chase)} {time}  {throws}  {sock_tally(chase)}{goal(attempt)}"
 }
 
 fn end_state(chase: Chase, side: Side) -> Text {

@@ -26,7 +26,8 @@ fn press_in_menu(edit app: App, key: Key) {
   match key {
     :up | :char('w') => app.select(-1)
     :down | :char('s') => app.select(1)
-    :enter | :char(' ') => app.start()
+    :enter | :char(' ') => app.start(:real)
+    :char('t') => app.start(:practice)
     else => {}
   }
 }
@@ -34,7 +35,7 @@ fn press_in_menu(edit app: App, key: Key) {
 fn press_in_room(edit app: App, key: Key) {
   match key {
     :escape => app.show_menu()
-    :char('r') => app.start()
+    :char('r') => app.retry()
     :char('p') => app.toggle_pause()
     :enter => app.carry_on()
     else => if command_for(key) is some(command) { app.obey(command) }

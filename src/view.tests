@@ -329,7 +329,8 @@ test "a shut Garden says what it needs, isn't selected at first and can't be sta
   var player = Player { app: App.new(with_socks([2, 2, 2, 1, 1, 1])) }
   expect player.app.selected == 0
   expect row_of(player.play(up), "Garden") == "needs 1 more sock from the house"
-  expect player.play(each("\r", " ", "r")).contains("Fastest escape") and player.app.attempt is none
+  expect player.play(each("\r", " ", "r", "t")).contains("Fastest escape")
+  expect player.app.attempt is none
 }
 
 test "the Garden opens at ten socks, of which none may be its own or an unknown room's" (
@@ -340,7 +341,7 @@ test "the Garden opens at ten socks, of which none may be its own or an unknown 
   var player = Player { app: App.new(records) }
   needed = 10 - counts[..6].sum(socks => Int(socks))
   expect row_of(player.screen(), "Garden").starts_with("needs {needed} more") == (needed > 0)
-  _ = player.play("{up}{each("\r", " ")}")
+  _ = player.play("{up}{each("\r", " ", "t")}")
   expect (player.app.attempt?.chase.room.name == "Garden") == (needed <= 0)
 }
 
@@ -416,4 +417,91 @@ test "a screen of any size can be drawn" (columns: u8, rows: u8) {
   var player = Player { session: ui.Session.new((Int(columns), Int(rows))) }
   _ = player.screen()
   _ = player.play("\rdp")
+}
+
+fn status_of(screen: Str) -> Text { copy screen.lines()[0].trim() }
+
+// Whether the status line says that this room is being practiced, and hasn't been begun.
+fn is_fresh_practice(screen: Str, room: Str) -> Bool {
+  status = status_of(screen)
+  status.starts_with("{room}  ") and status.ends_with(" 0.00s  0 throws   0/3 socks  practice")
+}
+
+test "T in the menu starts a practice of the selected room, and Enter and Space a real chase" {
+  number = each(0..house.rooms.size)
+  var player = Player { app: App.new(with_socks([3, 3, 3, 1, 0, 0, 0])) }
+  expect player.play(down.repeat(number)).contains("T practice")
+  expect is_fresh_practice(player.play("t"), house.rooms[number].name)
+
+  _ = player.play("\x1b", frames: 10)
+  expect status_of(player.play(each("\r", " "))).ends_with("best 20.00s, 20")
+  expect player.app.attempt?.chase == Chase.new(house.rooms[number])
+}
+
+test "a practice goes on for a minute with no hand, and R starts it afresh" {
+  set_time_limit(120s)
+  var player = Player {}
+  at_start = player.play("{down}t")
+  _ = player.follow("dww")
+  expect player.play("", frames: 15).contains("1.35s  1 throw    0/3 socks  practice")
+  expect player.play("", frames: 1).contains("1.38s  1 throw    1/3 socks  practice")
+
+  for _ in 0..977 {
+    expect not status_of(player.play("", frames: 2)).contains("═")
+  }
+
+  expect player.screen().contains("60.00s  1 throw    1/3 socks  practice")
+  expect player.app.attempt?.chase is some(Chase { status: :running, hand: none, .. })
+  expect player.screen().contains("reels D")
+  expect player.play("r") == at_start and is_fresh_practice(at_start, "Landing")
+}
+
+test "a practice can end in a puddle, and Enter starts another" {
+  var player = Player {}
+  key = each("t", "\r")
+  at_start = player.play("{down}{down}{key}")
+  _ = player.follow("dwd")
+  soaked = player.play("", frames: 20)
+  expect soaked.contains("SPLOSH") and soaked.contains(" 1.19s")
+  expect player.play("\r") == at_start and is_fresh_practice(at_start, "Bathroom") == (key == "t")
+}
+
+test "T does nothing in a real chase, before it, during it or after it" {
+  var player = Player {}
+  at_start = player.play("{down}\r")
+  expect player.play("t", frames: 10) == at_start
+
+  _ = player.follow("dt")
+  grabbed = player.play("", frames: 80)
+  expect grabbed.contains("GOTCHA") and grabbed.contains(" 2.72s")
+  expect status_of(grabbed).contains("═")
+  expect player.play("t", frames: 10) == grabbed
+  expect player.play("\r") == at_start and not at_start.contains("practice")
+}
+
+test "T does nothing in a practice, which can be paused like a real chase" {
+  var player = Player {}
+  running = player.play("td", frames: 10)
+  expect player.play("t") == running
+
+  paused = player.play(each("p", "q"), frames: 10)
+  expect paused.contains("Paused") and status_of(paused) == status_of(running)
+  expect player.play("t", frames: 10) == paused
+  expect is_fresh_practice(player.play("r"), "Bedroom")
+}
+
+test "the longest status line of a practice fits 80 by 24, and T works with Caps Lock on" {
+  var player = Player {}
+  screen = player.play("SSST")
+  expect is_fresh_practice(screen, "Dining room") and not screen.contains("Too narrow")
+}
+
+test "a practice's escape sets no record, and Enter goes on to practice the next room" {
+  var player = Player {}
+  _ = player.play("t")
+  expect player.follow("dwwawwdwwdwawaddwad>>").contains("6.10s, 5 throws and 0 socks")
+  expect is_fresh_practice(player.play("\r"), "Landing")
+
+  menu = player.play("\x1b", frames: 10)
+  expect row_of(menu, "Bedroom") == "- - - -" and player.app.records == Records.new()
 }

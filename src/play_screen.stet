@@ -88,6 +88,7 @@ fn escape_banner(attempt: Attempt, next_room: RoomNumber?) -> List<Text> {
   socks = score.socks.with_noun("sock", "socks")
 
   var lines: List<Text> = [headline, "{stopwatch(score.milliseconds)}, {throws} and {socks}"]
+  if attempt.chase.mode() is :practice { lines.push("That was only a practice") }
   if attempt.to_beat is some(best) {
     now = best.combined(score.as_best())
     if now.milliseconds != best.milliseconds { lines.push("Your fastest escape yet") }

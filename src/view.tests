@@ -499,9 +499,57 @@ test "the longest status line of a practice fits 80 by 24, and T works with Caps
 test "a practice's escape sets no record, and Enter goes on to practice the next room" {
   var player = Player {}
   _ = player.play("t")
-  expect player.follow("dwwawwdwwdwawaddwad>>").contains("6.10s, 5 throws and 0 socks")
+  screen = player.follow("dwwawwdwwdwawaddwad>>")
+  expect screen.contains("6.10s, 5 throws and 0 socks") and screen.contains("only a practice")
+  expect screen.contains("Enter for the next room")
   expect is_fresh_practice(player.play("\r"), "Landing")
 
   menu = player.play("\x1b", frames: 10)
   expect row_of(menu, "Bedroom") == "- - - -" and player.app.records == Records.new()
+}
+
+test "a practice's banner names no record, and the same keys in a real chase then beat two" {
+  var records = Records.new()
+  records.add("Landing", Score { milliseconds: 9000, throws: 6 })
+  var player = Player { app: App.new(records) }
+  _ = player.play("{down}t")
+  practiced = player.follow(landing_route)
+  expect practiced.contains("8.41s, 7 throws and 1 sock") and practiced.contains("only a practice")
+  expect not practiced.contains("Your ") and not practiced.contains("best")
+  expect row_of(player.play("\x1b", frames: 10), "Landing") == "9.00s 6 0 -"
+
+  expect status_of(player.play("\r")).ends_with("best 9.00s, 6")
+  real = player.follow(landing_route)
+  expect real.contains("Your fastest escape yet") and real.contains("Your most socks yet")
+  expect real.count("Your ") == 2 and not real.contains("practice") and real.contains("═")
+  expect row_of(player.play("\x1b", frames: 10), "Landing") == "8.41s 6 1 -"
+}
+
+test "Enter leads a practice through every room that's open, and then to the menu" {
+  set_time_limit(120s)
+
+  // The Garden is open, or else one sock short, which a practice's socks can't make up.
+  is_open = each(true, false)
+  records = with_socks([2, 2, 2, 1, 1, if is_open { 2 } else { 1 }, 0])
+  rooms = house.rooms[..if is_open { 7 } else { 6 }]
+  var player = Player { app: App.new(records) }
+  var screen = player.play("t")
+  for number, room in rooms {
+    expect is_fresh_practice(screen, room.name)
+    screen = player.follow(sock_routes[number])
+    expect screen.contains("and 3 socks") and screen.contains("only a practice")
+    expect screen.contains("Enter for the menu") == (number == rooms.size - 1)
+    expect screen.contains("Enter for the Garden") == (is_open and room.name == "Porch")
+    expect not screen.contains("Your ")
+    screen = player.play("\r")
+  }
+
+  expect screen.contains("Fastest escape") and player.app.records == records
+}
+
+test "R after a practice's escape practices the same room again" {
+  var player = Player {}
+  at_start = player.play("{down}t")
+  expect player.follow(landing_route).contains("R to retry")
+  expect player.play("r") == at_start
 }

@@ -163,6 +163,57 @@ test "socks are added to a file from before them, and are there in the next game
   })
 }
 
+test "a practice's escape writes no file, and the next game has no records" with scenarios {
+  run_as_written()
+  on_machine(() => {
+    first = start_game()
+    first.type_text("t")
+    escape([first], route)
+    expect shows(first, "only a practice") and quit(first) == 0
+    expect read_file(file) is none
+
+    second = start_game()
+    expect lists(second, "Bedroom - - - -") and quit(second) == 0
+  })
+}
+
+test "a practice leaves the file as it was, and a real escape after it is saved" with scenarios {
+  run_as_written()
+  on_machine(() => {
+    before = `{"rooms":{"Landing":{"milliseconds":9000,"throws":6}}}`
+    keys = "dww>awdwwdawawdwwdwawaddwawwd"
+    write_file(file, before)
+    game = start_game()
+    game.type_text("st")
+    escape([game], keys)
+    expect shows(game, "8.41s, 7 throws and 1 sock") and read_file(file) == before
+
+    game.type_text("\x1b")
+    expect shows(game, "Fastest escape") and lists(game, "Landing 9.00s 6 0 -")
+    game.type_text("\r")
+    escape([game], keys)
+    expect saved().rooms
+      == Map.of_pairs([("Landing", Best { milliseconds: 8410, throws: 6, socks: 1 })])
+    expect quit(game) == 0
+  })
+}
+
+test "a real escape that couldn't be saved yet is saved during a practice" with scenarios {
+  on_machine(() => {
+    game = start_game()
+    set_disk_fault(:full)
+    escape_bedroom([game])
+    game.type_text("\x1b")
+    expect shows(game, "Fastest escape")
+    game.type_text("t")
+    expect shows(game, "socks  practice") and read_file(file) is none
+
+    set_disk_fault(:ok)
+    _ = tasks.sleep(6s)
+    expect saved().rooms.get("Bedroom")?.throws == 5 and quit(game) == 0
+  })
+}
+
 test "the escape that opens the Garden leaves it open in the next game" with scenarios {
   run_as_written()
   on_machine(() => {

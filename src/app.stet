@@ -19,6 +19,13 @@ pub type App {
   // The records change only at the moment of a real escape, and every real escape is recorded.
   claim every method { is_fairly_recorded(old self, self) }
 
+  // A practice never changes a record, as it begins, as it goes on or as it ends.
+  claim every method {
+    if (old @attempt)?.chase.mode() == :practice or @attempt?.chase.mode() == :practice {
+      identical(@records, old @records)
+    }
+  }
+
   // A chase is only ever replaced by a fresh one, in the room that's selected.
   claim every method except [obey, tick] {
     if @attempt is some(now) {

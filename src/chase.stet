@@ -1,4 +1,6 @@
 // One attempt at one room: the shoe, any hand behind it, and what the player asks for.
+part proofs/chase
+
 import ./geometry { Point, pixel }
 import ./lace { Side, continues, has_same_hooks, has_wrapped, share }
 import ./records { Score, SockCount }
@@ -64,6 +66,10 @@ pub type Chase {
   // An escape means that the shoe is in the doorway, which is the last ten pixels of the room.
   claim if @status is :escaped { @shoe.at.x >= @room.width - 10 * pixel }
 
+  // A practice never gets a hand, and is never grabbed. A real chase never loses its hand.
+  claim every method { (@hand is none) == (old @hand is none) }
+  claim if @hand is none { @status is not :grabbed }
+
   // A chase stays in its room, and nothing changes it once it's over.
   claim every method { identical(@room, old @room) }
   claim every pub method {
@@ -107,12 +113,15 @@ pub spec fn Chase.is_fresh(self) -> Bool {
 
 pub fn Chase.new(room: Room, mode: Mode = :real) -> Chase {
   claim identical(result.room, room) and result.is_fresh()
+  claim (result.hand is none) == (mode is :practice)
 
   behind = Point { x: room.start.x - head_start, y: room.start.y }
   Chase { room, shoe: Shoe.new(room.start), hand: if mode is :real { behind } else { none } }
 }
 
 pub fn Chase.mode(self) -> Mode {
+  claim (result is :practice) == (@hand is none)
+
   if @hand is none { :practice } else { :real }
 }
 
@@ -230,10 +239,10 @@ fn Chase.move_hand(edit self) {
 }
 
 // This is only for the flourish. It's the lace that knows which socks have been picked.
-fn Chase.note_pickups(edit self) {
-  for at in @room.socks {
-    if @has_sock(at) and not @pickups.any(pickup => pickup.at == at) {
-      @pickups.push(Pickup { at, tick: @ticks })
+fn note_pickups(edit pickups: List<Pickup>, socks: [Point], wrapped: [Point], tick: Size) {
+  for at in socks {
+    if wrapped.has(at) and not pickups.any(pickup => pickup.at == at) {
+      pickups.push(Pickup { at, tick })
     }
   }
 }
@@ -272,6 +281,6 @@ pub fn Chase.tick(edit self) {
   @move_shoe()
   @move_hand()
   @ticks += 1
-  @note_pickups()
+  note_pickups(edit @pickups, @room.socks, @shoe.lace.wrapped_places, @ticks)
   @status = @judge()
 }

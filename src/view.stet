@@ -47,6 +47,17 @@ fn press(edit app: App, key: Key) {
   // No key changes the records.
   claim identical(app.records, old app.records)
 
+  // In the menu, T only starts a practice, and Enter and Space only a real chase. From then on, no
+  // key turns one into the other, and T does nothing.
+  claim if app.attempt is some(now) {
+    match old app.attempt {
+      none => now.chase.mode() == if key is :char('t') { :practice } else { :real }
+      some(was) => now.chase.mode() == was.chase.mode()
+    }
+  }
+
+  claim if old app.attempt is not none and key is :char('t') { identical(app, old app) }
+
   if key is :char('q') {
     if app.is_moving() { app.toggle_pause() } else { ui.quit() }
   } else if app.attempt is none {

@@ -194,9 +194,8 @@ test "the lace holds, and nothing goes through furniture" (
   for room in rooms { flail(room, start, commands) }
 }
 
-// The steady player, with one key in six pressed at random.
-fn sloppy_command(chase: Chase, edit rng: random.Rng) -> Command {
-  slips: [Command; 9] = [
+fn random_command(edit rng: random.Rng) -> Command {
+  commands: [Command; 9] = [
     :throw_or_let_go(:left),
     :throw_or_let_go(:right),
     :reel_in,
@@ -208,7 +207,12 @@ fn sloppy_command(chase: Chase, edit rng: random.Rng) -> Command {
     :aim_nearer,
   ]
 
-  if rng.below(6) == 0 { slips[rng.below(slips.size)] } else { steady_player.next_command(chase) }
+  commands[rng.below(commands.size)]
+}
+
+// The steady player, with one key in six pressed at random.
+fn sloppy_command(chase: Chase, edit rng: random.Rng) -> Command {
+  if rng.below(6) == 0 { random_command(edit rng) } else { steady_player.next_command(chase) }
 }
 
 // The totals are from the game as it was before socks. Records only mean something while they hold.
@@ -235,4 +239,32 @@ test "the same keys give the same endings, times and throws as ever in the house
     (7, 10, 31_504, 193),
     (6, 6, 29_172, 167),
   ]
+}
+
+// With no hand to end it, a practice can go on for minutes, and go back the way that it came.
+test "the lace holds, and nothing goes through furniture, in a long practice" {
+  set_time_limit(120s)
+  room = Room { ..rooms[each(0..rooms.size)], puddles: [] }
+  var rng = random.new(1), longest = 0
+  for steady_ticks in 0..1200 by 40 {
+    var chase = Chase.new(room, :practice)
+    while not chase.is_over() and chase.ticks < 30_000 {
+      is_steady = chase.ticks < steady_ticks
+      chase.obey(
+        if is_steady { steady_player.next_command(chase) } else { random_command(edit rng) }
+      )
+      for _ in 0..=rng.below(60) {
+        before = chase
+        chase.tick()
+        if chase.status is not :running { break }
+        expect_sound(chase)
+        expect_wraps_follow(before, chase)
+        expect_socks_follow(before, chase)
+      }
+    }
+
+    longest = max(longest, chase.ticks)
+  }
+
+  expect longest >= 30_000
 }

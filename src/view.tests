@@ -496,6 +496,20 @@ test "the longest status line of a practice fits 80 by 24, and T works with Caps
   expect is_fresh_practice(screen, "Dining room") and not screen.contains("Too narrow")
 }
 
+test "the status line still fits after three hours of practice" {
+  set_time_limit(120s)
+  var player = Player {}
+  _ = player.play("ssst{up.repeat(9)}")
+  for _ in 0..10_800 {
+    player.app.obey(:throw_or_let_go(:right))
+    for _ in 0..100 { player.app.tick() }
+  }
+
+  screen = player.screen()
+  expect status_of(screen).ends_with("10800.00s  10,800 throws  0/3 socks  practice")
+  expect not screen.contains("Too narrow")
+}
+
 test "a practice's escape sets no record, and Enter goes on to practice the next room" {
   var player = Player {}
   _ = player.play("t")

@@ -39,7 +39,7 @@
   mine when that wrap comes undone.
 - The aim moves on when its hook is caught, or is left six pixels behind.
 - A press of an arrow lasts 0.4 s, and one of W or S lasts 0.18 s. Reeling stops if the shoe jams.
-- The clock and the hand start at the first key that isn't aiming. The clock counts the game's own
+- The clock, and any hand, start at the first key that isn't aiming. The clock counts the game's own
   time, so a slow terminal doesn't cost a record.
 - The hand grabs the shoe when it draws level, at any height. It hurries when it's far behind, and is
   then drawn at the edge of the screen. The door counts at any height too.
@@ -51,7 +51,7 @@
   the menu. After a Garden escape, it goes to the menu. The banner says FREE! after both.
 - The four records may come from different escapes, and socks from different escapes don't add up.
   Records from before socks load with no socks.
-- The escape banner gives the socks, and names each record beaten. A room's first escape beats none.
+- A real escape's banner gives the socks, and names each record beaten. A room's first escape beats none.
   After that, a first time with all three socks counts as beating that record.
 - In the menu, T starts a practice of the selected room, escaped or not. It does nothing anywhere else.
 - A practice has no hand, in the room or on the track, and its status line says "practice" in place of

@@ -47,12 +47,13 @@
   hasn't been escaped, or else at the Bedroom.
 - The Garden is at least as long as the Porch. While it's shut, it can be selected but not started
   or practiced, and the menu shows how many more socks it needs.
-- After a Porch escape, Enter goes to the Garden if it's open, counting that escape, and otherwise to
-  the menu. After a Garden escape, it goes to the menu. The banner says FREE! after both.
+- After a Porch escape, Enter goes to the Garden if it's open, counting that escape if it was real,
+  and otherwise to the menu. After a Garden escape, it goes to the menu. The banner says FREE! after
+  both.
 - The four records may come from different escapes, and socks from different escapes don't add up.
   Records from before socks load with no socks.
-- A real escape's banner gives the socks, and names each record beaten. A room's first escape beats none.
-  After that, a first time with all three socks counts as beating that record.
+- A real escape's banner gives the socks, and names each record beaten. A room's first escape beats
+  none. After that, a first time with all three socks counts as beating that record.
 - In the menu, T starts a practice of the selected room, escaped or not. It does nothing anywhere else.
 - A practice has no hand, in the room or on the track, and its status line says "practice" in place of
   my best. At the door, its banner has the usual headline and score, says that it was a practice, and

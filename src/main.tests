@@ -2,6 +2,7 @@
 import sockets { FakeSignals }
 import system { FakeDisk, FakeEnv, FakeLog, FakeStdin, FakeStdout }
 import unix { FakeTerminal }
+import ./slow_terminal { Screen, Screens, SlowTerminal, Stall, Watcher }
 
 with Env = FakeEnv { vars: Map.of_pairs([("HOME", "home")]) },
   Fs, Disk, FileInfo, FileControl = FakeDisk.new(),
@@ -35,4 +36,57 @@ test "the terminal is put back after SIGTERM" {
 test "it says so if there's no terminal" {
   Terminal.attached = false
   expect main() == 1 and Log.lines.any(line => line.contains("can't use the terminal"))
+}
+
+// The clock starts this long after the program does.
+const first_key = 2s
+
+// Types `start` in the menu, and then one of `keys` every 0.3 s, between two frames. Returns each
+// screen that the terminal shows before Ctrl-C.
+fn watch(terminal: SlowTerminal, start: Str, keys: Str, until: Duration) -> List<Screen> {
+  Stdin.after(1s, start)
+  for number, key in keys.char_list() {
+    Stdin.after(first_key + if number == 0 { 0s } else { 300ms * number + 15ms }, "{key}")
+  }
+
+  Stdin.after(until, "\x03")
+  with Watcher = Screens.new(), Stdout = terminal {
+    expect main() == 130
+    Watcher.all()
+  }
+}
+
+// The time on the status line, if a room is showing.
+fn Screen.clock(self) -> Duration? {
+  word = try @text.cut('\n').0.words().first_where(word => word.contains("."))
+  Duration.from_ms(10 * try word.trim_suffix("s").replace(".", "").to_int())
+}
+
+test "the clock and the hand wait while the terminal is stalled" {
+  run_as_written()
+  set_time_limit(120s)
+  stall = Stall { at: first_key + 1.2s, length: each(400ms, 3s, 10s) }
+  terminal = SlowTerminal { started: Clock.monotonic(), stalls: [stall] }
+  screens = watch(terminal, "\r", "dwwa", until: 20s)
+
+  back = screens.filter(screen => screen.at >= stall.at + stall.length)
+  for screen in back[..2] {
+    expect screen.clock() is some(time) and time <= 1.4s
+    expect screen.text.contains("2 throws") and not screen.text.contains("GOTCHA")
+  }
+
+  expect back.first_where(screen => screen.text.contains("GOTCHA"))?.clock() == 6.04s
+}
+
+test "a terminal that takes 10 kB a second only slows the game" {
+  run_as_written()
+  terminal = SlowTerminal {
+    started: Clock.monotonic(),
+    slow_from: first_key + 700ms,
+    time_per_kb: 100ms,
+  }
+
+  times = watch(terminal, "st", "dww", until: 20s).filter_map(screen => screen.clock())
+  for i in 1..times.size { expect times[i] - times[i - 1] <= 200ms }
+  expect times.last() is some(time) and time > 1s
 }

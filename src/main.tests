@@ -90,3 +90,38 @@ test "a terminal that takes 10 kB a second only slows the game" {
   for i in 1..times.size { expect times[i] - times[i - 1] <= 200ms }
   expect times.last() is some(time) and time > 1s
 }
+
+type Tenths = Int where 0 <= it <= 60
+type MillisecondsPerKb = Int where 0 <= it <= 120
+
+// A stall, and when a key that does nothing is pressed, each in tenths of a second.
+data Hitch { at: Tenths, length: Tenths, key_at: Tenths }
+
+test "however the terminal lags, I see every frame of the same chase, and none is hurried" (
+  hitches: [Hitch; 3],
+  lag: MillisecondsPerKb,
+) {
+  run_as_written()
+  set_time_limit(120s)
+  for hitch in hitches { Stdin.after(first_key + 100ms * hitch.key_at, "x") }
+  terminal = SlowTerminal {
+    started: Clock.monotonic(),
+    stalls: hitches.map(hitch => Stall {
+      at: first_key + 100ms * hitch.at,
+      length: 100ms * hitch.length,
+    }),
+    slow_from: first_key,
+    time_per_kb: 1ms * lag,
+  }
+
+  screens = watch(terminal, "s\r", "d", until: 5m)
+  frames = screens.filter_map(screen => screen.clock().map(time => (screen.at, time)))
+  for i, (at, time) in frames {
+    if i > 0 { expect time - frames[i - 1].1 <= 30ms }
+
+    // A late frame can be followed closely by the next, but no more than that is made up.
+    expect frames[..i].all(((earlier, was)) => time - was <= at - earlier + 60ms)
+  }
+
+  expect screens.first_where(screen => screen.text.contains("GOTCHA"))?.clock() == 2.72s
+}

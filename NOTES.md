@@ -20,6 +20,7 @@
 10. A practice never changes a record, in the game or in the file, and every real escape is recorded.
 11. The same keys at the same moments do the same in a practice as in a real chase, for as long as the
     hand wouldn't have grabbed me.
+12. A stalled or slow terminal never costs me time or a chase, within the limit that README.md gives.
 
 ## Other rules
 - A throw lands at once. It catches a hook within two pixels of its line, unless furniture is in the
@@ -40,7 +41,8 @@
 - The aim moves on when its hook is caught, or is left six pixels behind.
 - A press of an arrow lasts 0.4 s, and one of W or S lasts 0.18 s. Reeling stops if the shoe jams.
 - The clock, and any hand, start at the first key that isn't aiming. The clock counts the game's own
-  time, so a slow terminal doesn't cost a record.
+  time. It waits, with the shoe and the hand, until the terminal has taken the last frame, and never
+  catches up. A key that's pressed meanwhile counts at the time that the clock is waiting at.
 - The hand grabs the shoe when it draws level, at any height. It hurries when it's far behind, and is
   then drawn at the edge of the screen. The door counts at any height too.
 - Every house room can be played from the start. The game begins at the first room that's open and

@@ -7,6 +7,7 @@ import screen_io { ScreenIo }
 import terminal
 import extra/term_ui as ui
 import ./app { App }
+import ./backlog { Backlog, Draws, WatchedScreen }
 import ./chase { Chase }
 import ./lace { Lace }
 import ./record_file
@@ -65,10 +66,12 @@ fn run_on_screen(folder: Path, edit state: State) -> ui.Ending {
 
   options = ui.Options { uses_mouse: false, uses_alt: false }
   (ending, received) = terminal.full_screen(time_to_stop, screen => with ScreenIo = screen.io() {
-    ui.run(edit state, options, (edit draft, edit provider) => with ui.View = edit provider {
-      view.show(edit draft.app)
-      autosave(folder, edit draft)
-    })
+    with Backlog = Draws.new(), ScreenIo = WatchedScreen {} {
+      ui.run(edit state, options, (edit draft, edit provider) => with ui.View = edit provider {
+        view.show(edit draft.app, is_stalled: not Backlog.is_empty())
+        autosave(folder, edit draft)
+      })
+    }
   })
 
   // If a signal stopped the program, it exits by that signal once main has returned.

@@ -67,8 +67,12 @@ fn press(edit app: App, key: Key) {
   }
 }
 
-pub fn show(edit app: App) {
+// `is_stalled` means that the terminal hasn't yet taken the last frame.
+pub fn show(edit app: App, is_stalled: Bool = false) {
   claim is_no_worse(old app.records, app.records)
+
+  // The game waits for the terminal, and never makes up the time.
+  claim if is_stalled { App.tick never called }
 
   ui.intercept_keys(event => {
     :key(key, :plain) = event else return false
@@ -78,7 +82,7 @@ pub fn show(edit app: App) {
     true
   })
 
-  if app.is_moving() and ui.every("frame", tick_time * ticks_per_frame) {
+  if app.is_moving() and ui.every("frame", tick_time * ticks_per_frame) and not is_stalled {
     for _ in 0..ticks_per_frame { app.tick() }
   }
 

@@ -125,3 +125,45 @@ test "however the terminal lags, I see every frame of the same chase, and none i
 
   expect screens.first_where(screen => screen.text.contains("GOTCHA"))?.clock() == 2.72s
 }
+
+// Types each of these at its time, and returns every screen.
+fn play(typed: [(Duration, Text)], until: Duration) -> List<Screen> {
+  for (at, keys) in typed { Stdin.after(at, keys) }
+  watch(SlowTerminal { started: Clock.monotonic() }, "", "", until)
+}
+
+fn screen_at(screens: [Screen], time: Duration) -> Text {
+  screens.last_where(screen => screen.at <= time)?.text else panic("nothing has been drawn")
+}
+
+fn alt(key: Str) -> Text { "\x1b{key}" }
+
+test "a slip onto Alt does nothing in a practice, in a pause or in the menu" {
+  run_as_written()
+  screens = play(
+    typed: [
+      (1s, "st"),
+      (2s, "d"),
+      (2.315s, "w"),
+      (2.615s, "w"),
+      (2.7s, alt("d")),
+      (2.8s, alt(" ")),
+      (2.9s, alt("\r")),
+      (3s, alt("q")),
+      (4s, "p"),
+      (4.5s, alt("d")),
+      (5s, "\x1b"),
+      (6s, alt("t")),
+      (7s, alt("\r")),
+      (8s, alt("q")),
+    ],
+    until: 9s,
+  )
+
+  picked = screens.first_where(screen => screen.text.contains("1/3 socks"))?.text else ""
+  expect picked.contains("1.38s  1 throw    1/3 socks  practice") and not picked.contains("Paused")
+  expect screen_at(screens, 4.9s).contains("Paused")
+
+  menu = screen_at(screens, 5.5s)
+  expect menu.contains("Fastest escape") and screen_at(screens, 8.9s) == menu
+}

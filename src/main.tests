@@ -167,3 +167,19 @@ test "a slip onto Alt does nothing in a practice, in a pause or in the menu" {
   menu = screen_at(screens, 5.5s)
   expect menu.contains("Fastest escape") and screen_at(screens, 8.9s) == menu
 }
+
+test "Alt with any letter, Space or Enter changes no screen, wherever it's pressed" {
+  run_as_written()
+  set_time_limit(120s)
+
+  // The menu, and then a room: before the clock starts, in a chase, a practice and a pause, and
+  // after a grab.
+  (start, from) = each(("", 2s), ("\r", 2s), ("\rd", 2s), ("td", 2s), ("\rdp", 2s), ("s\rd", 4s))
+  letters = "abcdefghijklmnopqrstuvwxyz"
+  keys = "{letters}{letters.upper_ascii()} \r".char_list()
+  slips = List.filled_by(keys.size, i => (from + 60ms * i + 5ms, alt("{keys[i]}")))
+
+  typed: List<(Duration, Text)> = [(1s, start)]
+  expected = play(typed, until: 8s).map(screen => screen.text)
+  expect play(typed + slips, until: 8s).map(screen => screen.text) == expected
+}

@@ -66,6 +66,7 @@
   says so, and the game goes on. A pause is shown on that line too, and never over the room. The
   menu says so if its table doesn't fit.
 - When the target is off the screen, an arrow marks the edge that it's beyond.
+- Alt with a letter, Space or Enter does nothing, in a room or in the menu.
 - Q pauses a chase that's under way, and quits at any other time.
 - If the records can't be read, the game exits with 1 and leaves the file alone. If they can't be
   saved, it warns and keeps trying, and exits with 1 if that still fails at the end.

@@ -64,7 +64,7 @@ fn run_on_screen(folder: Path, edit state: State) -> ui.Ending {
   // The view can't start over with other records.
   claim never uses App.new
 
-  options = ui.Options { uses_mouse: false, uses_alt: false }
+  options = ui.Options { uses_mouse: false }
   (ending, received) = terminal.full_screen(time_to_stop, screen => with ScreenIo = screen.io() {
     with Backlog = Draws.new(), ScreenIo = WatchedScreen {} {
       ui.run(edit state, options, (edit draft, edit provider) => with ui.View = edit provider {

@@ -183,3 +183,10 @@ test "Alt with any letter, Space or Enter changes no screen, wherever it's press
   expected = play(typed, until: 8s).map(screen => screen.text)
   expect play(typed + slips, until: 8s).map(screen => screen.text) == expected
 }
+
+test "what comes within 0.05 s of an Esc is part of the same key, and nothing later is" {
+  run_as_written()
+  gap = each(0ms, 40ms, 60ms)
+  screens = play([(1s, "t"), (2s, "\x1b"), (2s + gap, each("d", "[C"))], until: 3s)
+  expect screen_at(screens, 3s).contains("Fastest escape") == (gap > 50ms)
+}

@@ -21,6 +21,8 @@
 11. The same keys at the same moments do the same in a practice as in a real chase, for as long as the
     hand wouldn't have grabbed me.
 12. A stalled or slow terminal never costs me time or a chase, within the limit that README.md gives.
+13. In any colors, I can see whatever stops, catches or soaks me, or I'm told that the terminal is too
+    small.
 
 ## Other rules
 - A throw lands at once. It catches a hook within two pixels of its line, unless furniture is in the
@@ -65,6 +67,8 @@
 - Everything fits 80 by 24. If the status line, the gauge or the help doesn't fit, the bottom line
   says so, and the game goes on. A pause is shown on that line too, and never over the room. The
   menu says so if its table doesn't fit.
+- In 16 colors, furniture, puddles, hooks, brackets, socks, the lace, the shoe and the hand differ from
+  the wall by more than a brighter shade, and the lace's two ends differ from each other.
 - When the target is off the screen, an arrow marks the edge that it's beyond.
 - Alt with a letter, Space or Enter does nothing, in a room or in the menu.
 - Q pauses a chase that's under way, and quits at any other time.

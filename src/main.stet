@@ -66,9 +66,10 @@ fn run_on_screen(folder: Path, edit state: State) -> ui.Ending {
 
   options = ui.Options { uses_mouse: false }
   (ending, received) = terminal.full_screen(time_to_stop, screen => with ScreenIo = screen.io() {
+    palette = ScreenIo.palette()
     with Backlog = Draws.new(), ScreenIo = WatchedScreen {} {
       ui.run(edit state, options, (edit draft, edit provider) => with ui.View = edit provider {
-        view.show(edit draft.app, is_stalled: not Backlog.is_empty())
+        view.show(edit draft.app, palette, is_stalled: not Backlog.is_empty())
         autosave(folder, edit draft)
       })
     }

@@ -1,4 +1,5 @@
 // The screen during a chase: a status line, the room, a gauge for the lace and a line of help.
+import colors { ColorSupport }
 import extra/tui { Frame, Style }
 import ./app { Attempt, RoomNumber }
 import ./chase { Chase }
@@ -143,8 +144,13 @@ fn draw_bottom_line(edit frame: Frame, row: Int, attempt: Attempt) {
   put_centered(edit frame, row, notice, Style { reverse: true, bold: true })
 }
 
-pub fn draw_play(edit frame: Frame, attempt: Attempt, next_room: RoomNumber?) {
-  picture = draw_scene(attempt.chase, frame.columns, Size(max(frame.rows - 3, 0)))
+pub fn draw_play(
+  edit frame: Frame,
+  attempt: Attempt,
+  next_room: RoomNumber?,
+  palette: ColorSupport,
+) {
+  picture = draw_scene(attempt.chase, frame.columns, Size(max(frame.rows - 3, 0)), palette)
   top = max((frame.rows - picture.rows - 3) / 2, 0)
   put_centered(edit frame, top, status_line(attempt), Style { bold: true })
   picture.show(edit frame, (frame.columns - picture.columns) / 2, top + 1)

@@ -1,4 +1,5 @@
 // Draws a chase: the room, the lace, the shoe and the hand.
+import colors { ColorSupport }
 import ./chase { Chase, Fling }
 import ./geometry { Point, Rect, pixel, point }
 import ./lace { Side }
@@ -53,12 +54,14 @@ fn Camera.string(edit self, from: Point, to: Point, color: Rgb, sag: Int = 0, sp
 // Goes 0, 1, 2, 1, 0, -1, -2, -1 and around again.
 fn ripple(phase: Int) -> Int { ((phase + 6).floor_mod(8) - 4).abs() - 2 }
 
-fn Camera.draw_room(edit self, room: Room, ticks: Int) {
-  look = room.look
-  for patch in look.scenery {
+fn Camera.draw_scenery(edit self, room: Room) {
+  for patch in room.look.scenery {
     @each_pixel(patch.area, (edit picture, x, y) => picture.set_background(x, y, patch.color))
   }
+}
 
+fn Camera.draw_room(edit self, room: Room, ticks: Int) {
+  look = room.look
   for patch in look.surfaces {
     @each_pixel(patch.area, (edit picture, x, y) => picture.set_pixel(x, y, patch.color))
   }
@@ -211,16 +214,25 @@ fn Camera.draw_hand(edit self, chase: Chase) {
 }
 
 // The picture follows the shoe, and shows more of what's ahead than of what's behind.
-pub fn draw_scene(chase: Chase, max_columns: Size, max_rows: Size) -> Picture {
+pub fn draw_scene(
+  chase: Chase,
+  max_columns: Size,
+  max_rows: Size,
+  palette: ColorSupport = :true_color,
+) -> Picture {
   (room, at) = (chase.room, chase.shoe.at)
   (columns, rows) = (Size(min(max_columns, room.width / pixel)), min(max_rows, scene_rows))
   left = (at.x / pixel - columns * 2 / 5).clamp(0, room.width / pixel - columns)
   top = (at.y / pixel / 2 - rows * 2 / 3).clamp(0, scene_rows - rows)
 
+  // Of 16 colors, the things that matter use all but black. So the wall is black, and it's bare.
+  is_bare = palette is :ansi16
   var camera = Camera {
-    picture: Picture.new(columns, rows, room.look.wall),
+    picture: Picture.new(columns, rows, if is_bare { 0x000000 } else { room.look.wall }),
     corner: point(left, 2 * top),
   }
+
+  if not is_bare { camera.draw_scenery(room) }
 
   // The stars go first, so that hooks and signs are written over them.
   if not chase.is_over() { camera.draw_flourishes(chase) }

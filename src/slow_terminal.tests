@@ -7,7 +7,11 @@ pub data Stall { at: Duration, length: Duration }
 
 pub data Screen { at: Duration, text: Text }
 
-pub type Screens { pane: tui.Pane = tui.Pane.new(80, 24, 0), shown: List<Screen> = [], bytes: Size = 0 }
+pub type Screens {
+  pane: tui.Pane = tui.Pane.new(80, 24, 0),
+  shown: List<Screen> = [],
+  bytes: Size = 0,
+}
 
 // Every screen that the terminal has shown.
 pub shared port Watcher = Screens { add, all, bytes_taken }

@@ -1,4 +1,5 @@
 // What each key does, and the beat that moves the game along.
+import colors { ColorSupport }
 import extra/term_ui as ui
 import extra/tui { Key }
 import ./app { App }
@@ -68,7 +69,7 @@ fn press(edit app: App, key: Key) {
 }
 
 // `is_stalled` means that the terminal hasn't yet taken the last frame.
-pub fn show(edit app: App, is_stalled: Bool = false) {
+pub fn show(edit app: App, palette: ColorSupport = :true_color, is_stalled: Bool = false) {
   claim is_no_worse(old app.records, app.records)
 
   // The game waits for the terminal, and never makes up the time.
@@ -87,7 +88,7 @@ pub fn show(edit app: App, is_stalled: Bool = false) {
   }
 
   ui.canvas((edit frame) => match app.attempt {
-    some(attempt) => draw_play(edit frame, attempt, app.next_room())
+    some(attempt) => draw_play(edit frame, attempt, app.next_room(), palette)
     none => draw_menu(edit frame, app)
   })
 }

@@ -91,7 +91,7 @@ fn cells_of(picture: Picture, palette: ColorSupport) -> List<List<Cell>> {
 }
 
 fn whole_room(chase: Chase, palette: ColorSupport) -> List<List<Cell>> {
-  cells_of(draw_scene(chase, 360, scene_rows), palette)
+  cells_of(draw_scene(chase, 360, scene_rows, palette), palette)
 }
 
 const floor_row = scene_rows - 1

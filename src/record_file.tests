@@ -2,8 +2,8 @@
 import tasks
 import extra/tui
 import server/scenarios {
-  HostProcess, becomes_true, check_all_or_nothing, check_concurrent, read_file, set_disk_fault,
-  start_command, write_file,
+  HostProcess, becomes_true, check_all_or_nothing, check_concurrent, read_file, remove_file,
+  set_disk_fault, start_command, write_file,
 }
 import ./main
 import ./records { Best, Score }
@@ -17,12 +17,14 @@ fn on_machine(scene: fn()) {
   scenarios.run(main.main, autostart: false, settings: ["XDG_STATE_HOME=state"], scene)
 }
 
+fn screen_of(game: HostProcess) -> Text {
+  var pane = tui.Pane.new(80, 24, 0)
+  _ = pane.push(game.terminal_output().bytes)
+  pane.frame(0).text()
+}
+
 fn shows(game: HostProcess, text: Str) -> Bool {
-  becomes_true(1s, () => {
-    var pane = tui.Pane.new(80, 24, 0)
-    _ = pane.push(game.terminal_output().bytes)
-    pane.frame(0).text().contains(text)
-  })
+  becomes_true(1s, () => screen_of(game).contains(text))
 }
 
 fn start_game() -> HostProcess {
@@ -137,11 +139,40 @@ test "a damaged file is reported and left alone" with scenarios {
   })
 }
 
+// The screen's lines, once the game has had time to read these keys.
+fn lines_after(game: HostProcess, keys: Str) -> List<Text> {
+  game.type_text(keys)
+  _ = tasks.sleep(100ms)
+  screen_of(game).lines().map(line => copy line)
+}
+
+test "the warning takes the help's line and none of the room, until a save works" with scenarios {
+  run_as_written()
+  on_machine(() => {
+    game = start_game()
+    landing = lines_after(game, "s\r")
+    _ = lines_after(game, "\x1b")
+    write_file(file, "x")
+    game.type_text("w")
+    escape_bedroom([game])
+    expect shows(game, "6.10s, 5 throws")
+
+    warned = lines_after(game, "\r")
+    expect warned[..23] == landing[..23] and warned[21].contains("≈")
+    expect warned[23].contains("Records not saved")
+    expect lines_after(game, "dp")[23].contains("Paused. Records not saved")
+    expect lines_after(game, "p\x1b")[23].contains("Records not saved")
+    expect shows(game, "Fastest escape")
+
+    remove_file(file)
+    _ = tasks.sleep(6s)
+    expect not screen_of(game).contains("not saved") and saved().rooms.get("Bedroom")?.throws == 5
+  })
+}
+
 // Whether the menu has this row, however it's spaced.
 fn lists(game: HostProcess, row: Str) -> Bool {
-  var pane = tui.Pane.new(80, 24, 0)
-  _ = pane.push(game.terminal_output().bytes)
-  pane.frame(0).text().lines().any(line => line.words().list().join(" ") == row)
+  screen_of(game).lines().any(line => line.words().list().join(" ") == row)
 }
 
 test "socks are added to a file from before them, and are there in the next game" with scenarios {

@@ -567,3 +567,18 @@ test "R after a practice's escape practices the same room again" {
   expect player.follow(landing_route).contains("R to retry")
   expect player.play("r") == at_start
 }
+
+fn bottom_line(screen: Str) -> Text { copy screen.lines().last()?.trim() else "" }
+
+test "with fewer than 24 rows, the bottom line says so, and the game goes on" {
+  var player = Player { session: ui.Session.new((80, 23)) }
+  expect bottom_line(player.play("s\r")) == "Too short: the terminal needs 24 rows"
+  expect player.play("d", frames: 10).contains("0.30s  1 throw")
+  expect bottom_line(player.play("p")) == "Paused. Too short: needs 24. P carries on, Q quits"
+
+  player.session.resize((60, 20))
+  expect bottom_line(player.screen()) == "Paused. Too narrow. Too short: needs 24"
+
+  player.session.resize((80, 24))
+  expect bottom_line(player.play("p")).starts_with("A D throw/let go")
+}

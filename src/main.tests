@@ -2,6 +2,8 @@
 import sockets { FakeSignals }
 import system { FakeDisk, FakeEnv, FakeLog, FakeStdin, FakeStdout }
 import unix { FakeTerminal }
+import extra/tui
+import ./records { Score }
 import ./slow_terminal { Screen, Screens, SlowTerminal, Stall, Watcher }
 
 with Env = FakeEnv { vars: Map.of_pairs([("HOME", "home")]) },
@@ -189,4 +191,47 @@ test "what comes within 0.05 s of an Esc is part of the same key, and nothing la
   gap = each(0ms, 40ms, 60ms)
   screens = play([(1s, "t"), (2s, "\x1b"), (2s + gap, each("d", "[C"))], until: 3s)
   expect screen_at(screens, 3s).contains("Fastest escape") == (gap > 50ms)
+}
+
+type Columns = Int where 32 <= it <= 90  // In fewer, there isn't room for a word of each notice.
+type Rows = Int where 1 <= it <= 26
+
+// The lines that a terminal of this size shows after these keys, in a game with no records, or with
+// one for the Porch that couldn't be saved.
+fn lines_shown(columns: Columns, rows: Rows, keys: Str, is_unsaved: Bool) -> List<Text> {
+  var records = Records.new()
+  if is_unsaved {
+    records.add("Porch", Score { milliseconds: 20_000, throws: 12 })
+  }
+
+  warning: Text? = if is_unsaved { "Records not saved: the disk is full" } else { none }
+  var state = State { app: App.new(records), saved: Records.new(), warning }
+
+  (Terminal.columns, Terminal.rows) = (columns, rows)
+  Stdin.after(1s, keys)
+  Stdin.after(1.1s, "\x03")
+  _ = run_on_screen("records", edit state)
+
+  // The last screen is gone once the game has left the alternate one.
+  var pane = tui.Pane.new(columns, rows, 0)
+  _ = pane.push(Stdout.out.cut_bytes("\x1b[?1049l").0)
+  pane.frame(0).text().lines().map(line => copy line.trim())
+}
+
+test "a room is shown whole or says why not, and its bottom line gives every notice that's due" (
+  columns: Columns,
+  rows: Rows,
+) {
+  run_as_written()
+  set_time_limit(120s)
+  (is_paused, is_unsaved) = (each(false, true), each(false, true))
+  lines = lines_shown(columns, rows, if is_paused { "s\rdp" } else { "s\r" }, is_unsaved)
+  bottom = (lines.last_where(line => not line.is_empty()) else panic("it's blank")).lower_ascii()
+
+  expect bottom.starts_with("paused") == is_paused
+  expect bottom.contains("not saved") == is_unsaved
+  expect bottom.contains("narrow") == (columns < 74)
+  expect bottom.contains("short") == (rows < 24)
+  if rows < 24 and columns >= 60 { expect bottom.contains("needs 24") }
+  if rows >= 24 { expect lines.any(line => line.contains("≈")) }
 }

@@ -64,16 +64,19 @@
   names no record.
 - I stay in practice until I'm back at the menu. R and Enter lead to the same rooms as in a real
   chase, but a practice's socks never count toward opening the Garden.
-- Everything fits 80 by 24. If the status line, the gauge or the help doesn't fit, the bottom line
-  says so, and the game goes on. A pause is shown on that line too, and never over the room. The
-  menu says so if its table doesn't fit.
+- Everything fits 80 by 24. If the status line, the gauge or the help doesn't fit, or there are fewer
+  than 24 rows, a room's bottom line says so in place of the help, and the game goes on.
+- A pause and the warning that records aren't saved go on that line too, and take nothing from the
+  room. Several notices each get a few words, with a pause first. All four fit in 32 columns.
+- The menu says so if its table doesn't fit.
 - In 16 colors, furniture, puddles, hooks, brackets, socks, the lace, the shoe and the hand differ from
   the wall by more than a brighter shade, and the lace's two ends differ from each other.
 - When the target is off the screen, an arrow marks the edge that it's beyond.
 - Alt with a letter, Space or Enter does nothing, in a room or in the menu.
 - Q pauses a chase that's under way, and quits at any other time.
 - If the records can't be read, the game exits with 1 and leaves the file alone. If they can't be
-  saved, it warns and keeps trying, and exits with 1 if that still fails at the end.
+  saved, it warns, in a room and in the menu, and keeps trying until a save works. It exits with 1 if
+  that still fails at the end.
 - The file keeps the better of each record from games that are open together. A running game needn't
   show what another has saved since it started.
 - The records file may not be a link out of its folder, though that whole folder can be a link.

@@ -55,8 +55,6 @@ fn autosave(folder: Path, edit state: State) {
   if ui.every("save", if state.warning is none { 10ms } else { 5s }) {
     save_changes(folder, edit state) catch e { state.warning = "Records not saved: {e}" }
   }
-
-  if state.warning is some(warning) { ui.label(warning) }
 }
 
 // Takes over the terminal, runs the view until it ends, and then puts the terminal back.
@@ -69,7 +67,12 @@ fn run_on_screen(folder: Path, edit state: State) -> ui.Ending {
     palette = ScreenIo.palette()
     with Backlog = Draws.new(), ScreenIo = WatchedScreen {} {
       ui.run(edit state, options, (edit draft, edit provider) => with ui.View = edit provider {
-        view.show(edit draft.app, palette, is_stalled: not Backlog.is_empty())
+        view.show(
+          edit draft.app,
+          palette,
+          is_stalled: not Backlog.is_empty(),
+          warning: draft.warning,
+        )
         autosave(folder, edit draft)
       })
     }

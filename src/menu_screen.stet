@@ -3,7 +3,7 @@ import extra/tui { Frame, Style }
 import ./app { App, socks_needed }
 import ./house
 import ./picture { Picture }
-import ./play_screen { put_centered, stopwatch, too_narrow }
+import ./play_screen { draw_notices, put_centered, stopwatch }
 import ./records { Best }
 import ./sprites
 
@@ -39,7 +39,7 @@ fn records_text(records: Best?) -> Text {
 
 fn table_row(room: Str, details: Str) -> Text { " {room.pad_end(11)}{details} " }
 
-pub fn draw_menu(edit frame: Frame, app: App) {
+pub fn draw_menu(edit frame: Frame, app: App, warning: Str?) {
   // On a short screen, the rooms come before the banner.
   has_banner = frame.rows >= 21
   var row = max((frame.rows - 21) / 2, 0)
@@ -65,13 +65,12 @@ pub fn draw_menu(edit frame: Frame, app: App) {
   }
 
   row += house.rooms.size + 2
-  if frame.columns < heading.size {
-    put_centered(edit frame, row - 1, too_narrow, Style { reverse: true, bold: true })
-  }
+  if frame.columns < heading.size { draw_notices(edit frame, row - 1, [:too_narrow]) }
 
   put_centered(edit frame, row, "↑↓ choose   Enter bolt   T practice   Q quit", Style {
     bold: true,
   })
 
   for offset, line in instructions { put_centered(edit frame, row + 2 + offset, line.pad_end(72)) }
+  if warning is some(text) { draw_notices(edit frame, frame.rows - 1, [:unsaved(text)]) }
 }

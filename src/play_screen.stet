@@ -6,9 +6,10 @@ import ./chase { Chase }
 import ./geometry { pixel }
 import ./house
 import ./lace { Side, lace_length }
+import ./notices { Notice, notice_line }
 import ./picture { color }
 import ./records { socks_per_room }
-import ./scene { draw_scene, lace_color }
+import ./scene { draw_scene, lace_color, scene_rows }
 
 const help = "A D throw/let go  W S reel  ←→ swing  ↑↓ aim  Space hop  R retry  Esc menu"
 const track_width = 16
@@ -16,7 +17,8 @@ const track_width = 16
 // The gauge has a cell for each pixel of the lace, one for the shoe, and a label at each end.
 const gauge_width = lace_length / pixel + 17
 
-pub const too_narrow = "Too narrow: widen the terminal to 80 columns"
+// The status line, the gauge and the bottom line.
+const text_rows = 3
 
 pub fn stopwatch(milliseconds: Size) -> Text {
   "{milliseconds / 1000}.{(milliseconds / 10 % 100).zero_pad(2)}s"
@@ -130,18 +132,27 @@ fn draw_banner(edit frame: Frame, first_row: Int, lines: [Text]) {
   }
 }
 
-// Notices take the place of the help, so that they cover none of the room. Their first words are
-// the ones that matter, since a narrow terminal cuts off the rest.
-fn draw_bottom_line(edit frame: Frame, row: Int, attempt: Attempt) {
-  widest = max(status_line(attempt).char_count(), max(gauge_width, help.char_count()))
-  notice = match (attempt.is_paused, frame.columns < widest) {
-    (false, false) => return put_centered(edit frame, row, help, Style { dim: true })
-    (false, true) => too_narrow
-    (true, false) => " Paused. P carries on, Q quits "
-    (true, true) => "Paused. Too narrow. P carries on, Q quits"
-  }
+// Takes the whole row, if there are any notices.
+pub fn draw_notices(edit frame: Frame, row: Int, notices: [Notice]) {
+  if notices.is_empty() { return }
+  frame.put(0, row, " ".repeat(frame.columns), Style {})
+  put_centered(edit frame, row, notice_line(notices, frame.columns), Style {
+    reverse: true,
+    bold: true,
+  })
+}
 
-  put_centered(edit frame, row, notice, Style { reverse: true, bold: true })
+// Notices take the place of the help, so that they cover none of the room.
+fn draw_bottom_line(edit frame: Frame, row: Int, attempt: Attempt, warning: Str?) {
+  widest = max(status_line(attempt).char_count(), max(gauge_width, help.char_count()))
+  var notices = List<Notice>()
+  if attempt.is_paused { notices.push(:paused) }
+  if frame.columns < widest { notices.push(:too_narrow) }
+  if frame.rows < scene_rows + text_rows { notices.push(:too_short) }
+  if warning is some(text) { notices.push(:unsaved(text)) }
+
+  if notices.is_empty() { put_centered(edit frame, row, help, Style { dim: true }) }
+  draw_notices(edit frame, row, notices)
 }
 
 pub fn draw_play(
@@ -149,12 +160,15 @@ pub fn draw_play(
   attempt: Attempt,
   next_room: RoomNumber?,
   palette: ColorSupport,
+  warning: Str?,
 ) {
-  picture = draw_scene(attempt.chase, frame.columns, Size(max(frame.rows - 3, 0)), palette)
-  top = max((frame.rows - picture.rows - 3) / 2, 0)
+  picture = draw_scene(attempt.chase, frame.columns, Size(max(frame.rows - text_rows, 0)), palette)
+  top = max((frame.rows - picture.rows - text_rows) / 2, 0)
   put_centered(edit frame, top, status_line(attempt), Style { bold: true })
   picture.show(edit frame, (frame.columns - picture.columns) / 2, top + 1)
   draw_gauge(edit frame, top + picture.rows + 1, attempt.chase)
-  draw_bottom_line(edit frame, top + picture.rows + 2, attempt)
   draw_banner(edit frame, top + 1 + picture.rows / 5, banner(attempt, next_room))
+
+  // This goes last, so that nothing hides it on a short screen.
+  draw_bottom_line(edit frame, min(top + picture.rows + 2, frame.rows - 1), attempt, warning)
 }

@@ -68,8 +68,14 @@ fn press(edit app: App, key: Key) {
   }
 }
 
-// `is_stalled` means that the terminal hasn't yet taken the last frame.
-pub fn show(edit app: App, palette: ColorSupport = :true_color, is_stalled: Bool = false) {
+// `is_stalled` means that the terminal hasn't yet taken the last frame, and `warning` says why the
+// records aren't saved.
+pub fn show(
+  edit app: App,
+  palette: ColorSupport = :true_color,
+  is_stalled: Bool = false,
+  warning: Str? = none,
+) {
   claim is_no_worse(old app.records, app.records)
 
   // The game waits for the terminal, and never makes up the time.
@@ -88,7 +94,7 @@ pub fn show(edit app: App, palette: ColorSupport = :true_color, is_stalled: Bool
   }
 
   ui.canvas((edit frame) => match app.attempt {
-    some(attempt) => draw_play(edit frame, attempt, app.next_room(), palette)
-    none => draw_menu(edit frame, app)
+    some(attempt) => draw_play(edit frame, attempt, app.next_room(), palette, warning)
+    none => draw_menu(edit frame, app, warning)
   })
 }

@@ -582,3 +582,19 @@ test "with fewer than 24 rows, the bottom line says so, and the game goes on" {
   player.session.resize((80, 24))
   expect bottom_line(player.play("p")).starts_with("A D throw/let go")
 }
+
+fn Player.highlighted(edit self) -> Text {
+  frame = @session.render((edit provider) => with ui.View = edit provider { show(edit @app) })
+  ui.highlighted_text(frame)
+}
+
+test "a menu of eight rows says that it's too narrow" {
+  var player = Player { session: ui.Session.new((60, 8)) }
+  expect player.screen().contains("Too narrow") and player.highlighted().contains("Bedroom")
+}
+
+test "a menu of six rows says that it's too short, and shows the room that's selected" {
+  var player = Player { session: ui.Session.new((80, 6)) }
+  expect player.screen().contains("Too short") and player.highlighted().contains("Bedroom")
+  expect player.play(up).contains("Too short") and player.highlighted().contains("Garden")
+}

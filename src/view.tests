@@ -598,3 +598,25 @@ test "a menu of six rows says that it's too short, and shows the room that's sel
   expect player.screen().contains("Too short") and player.highlighted().contains("Bedroom")
   expect player.play(up).contains("Too short") and player.highlighted().contains("Garden")
 }
+
+test "at any height, the menu shows the selected room, and says just how its table is cut off" {
+  set_time_limit(120s)
+  (columns, rows) = (each(32, 60, 73, 74, 80), each(2..=24))
+  warning = each<Str?>(none, "Records not saved: the disk is full")
+  var player = Player { session: ui.Session.new((columns, rows)) }
+  for room in house.rooms {
+    frame = player.session.render((edit provider) => with ui.View = edit provider {
+      show(edit player.app, warning: warning)
+    })
+
+    screen = frame.text()
+    has_every_row =
+      screen.contains("Fastest escape") and house.rooms.all(other => screen.contains(other.name))
+    expect ui.highlighted_text(frame).contains(room.name)
+    expect screen.lower_ascii().contains("short") == not has_every_row
+    expect screen.lower_ascii().contains("narrow") == (columns < 74)
+    expect screen.lower_ascii().contains("not saved") == (warning is not none)
+    expect has_every_row or rows < 9
+    player.session.send_keys(down)
+  }
+}

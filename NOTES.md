@@ -68,7 +68,8 @@
   than 24 rows, a room's bottom line says so in place of the help, and the game goes on.
 - A pause and the warning that records aren't saved go on that line too, and take nothing from the
   room. Several notices each get a few words, with a pause first. All four fit in 32 columns.
-- The menu says so if its table doesn't fit.
+- With two rows or more, the menu always shows the selected room, and says if its table is cut off,
+  across or down. A notice needs a row of its own, so it can itself make eight rows too short.
 - In 16 colors, furniture, puddles, hooks, brackets, socks, the lace, the shoe and the hand differ from
   the wall by more than a brighter shade, and the lace's two ends differ from each other.
 - When the target is off the screen, an arrow marks the edge that it's beyond.

@@ -1,10 +1,11 @@
 // The title, the rooms with their records, and how to play.
 import extra/tui { Frame, Style }
-import ./app { App, socks_needed }
+import ./app { App, RoomNumber, socks_needed }
 import ./house
+import ./notices { Notice }
 import ./picture { Picture }
 import ./play_screen { draw_notices, put_centered, stopwatch }
-import ./records { Best }
+import ./records { Best, Records }
 import ./sprites
 
 const instructions = [
@@ -39,38 +40,74 @@ fn records_text(records: Best?) -> Text {
 
 fn table_row(room: Str, details: Str) -> Text { " {room.pad_end(11)}{details} " }
 
+const titles = record_columns("Fastest escape", "Fewest throws", "Most socks", "Fastest with all 3")
+const heading = table_row("Room", titles)
+const table_rows = 1 + house.rooms.size
+
+fn room_row(records: Records, number: RoomNumber) -> Text {
+  (name, needed) = (house.rooms[number].name, socks_needed(records, number))
+  details = if needed > 0 {
+    "  needs {needed.with_noun("more sock", "more socks")} from the house".pad_end(titles.size)
+  } else {
+    records_text(records.rooms.get(name))
+  }
+
+  table_row(name, details)
+}
+
+// With too few rows for the whole table, it shows the rooms around the selected one.
+fn draw_table(edit frame: Frame, top: Int, rows: Int, app: App) {
+  heading_rows = if rows > 1 { 1 } else { 0 }
+  if heading_rows > 0 { put_centered(edit frame, top, heading, Style { dim: true }) }
+
+  shown = rows - heading_rows
+  first = (app.selected - shown / 2).clamp(0, house.rooms.size - shown)
+  for number in first..first + shown {
+    style = Style { reverse: number == app.selected }
+    put_centered(
+      edit frame,
+      top + heading_rows + number - first,
+      room_row(app.records, number),
+      style,
+    )
+  }
+}
+
 pub fn draw_menu(edit frame: Frame, app: App, warning: Str?) {
   // On a short screen, the rooms come before the banner.
   has_banner = frame.rows >= 21
-  var row = max((frame.rows - 21) / 2, 0)
+  var top = max((frame.rows - 21) / 2, 0)
   if has_banner {
-    banner().show(edit frame, (frame.columns - banner_width) / 2, row)
-    row += banner_rows + 1
+    banner().show(edit frame, (frame.columns - banner_width) / 2, top)
+    top += banner_rows + 1
   }
 
-  titles = record_columns("Fastest escape", "Fewest throws", "Most socks", "Fastest with all 3")
-  heading = table_row("Room", titles)
-  put_centered(edit frame, row, heading, Style { dim: true })
+  // Notices need a row below the table, even if the table has to give one up.
+  var notices = List<Notice>()
+  if frame.columns < heading.size { notices.push(:too_narrow) }
+  notice_rows = if notices.is_empty() and warning is none { 0 } else { 1 }
+  is_too_short = frame.rows < table_rows + notice_rows
+  if is_too_short { notices.push(:too_short) }
 
-  for number, room in house.rooms {
-    needed = socks_needed(app.records, number)
-    details = if needed > 0 {
-      "  needs {needed.with_noun("more sock", "more socks")} from the house".pad_end(titles.size)
-    } else {
-      records_text(app.records.rooms.get(room.name))
-    }
-
-    line = table_row(room.name, details)
-    put_centered(edit frame, row + 1 + number, line, Style { reverse: number == app.selected })
-  }
-
-  row += house.rooms.size + 2
-  if frame.columns < heading.size { draw_notices(edit frame, row - 1, [:too_narrow]) }
-
-  put_centered(edit frame, row, "↑↓ choose   Enter bolt   T practice   Q quit", Style {
+  rows = if is_too_short { max(frame.rows - 1, 0) } else { table_rows }
+  below = top + rows
+  draw_table(edit frame, top, rows, app)
+  put_centered(edit frame, below + 1, "↑↓ choose   Enter bolt   T practice   Q quit", Style {
     bold: true,
   })
 
-  for offset, line in instructions { put_centered(edit frame, row + 2 + offset, line.pad_end(72)) }
-  if warning is some(text) { draw_notices(edit frame, frame.rows - 1, [:unsaved(text)]) }
+  for offset, line in instructions {
+    put_centered(edit frame, below + 3 + offset, line.pad_end(72))
+  }
+
+  // The warning goes on the bottom line, which it may have to share.
+  if warning is some(text) {
+    if below == frame.rows - 1 {
+      notices.push(:unsaved(text))
+    } else {
+      draw_notices(edit frame, frame.rows - 1, [:unsaved(text)])
+    }
+  }
+
+  draw_notices(edit frame, below, notices)
 }

@@ -1,10 +1,7 @@
 # Notes
 
 ## Open questions about the spec
-- Should a shut Garden be open to practice? "Let me practice without the hand" has T start whichever
-  room is selected, and Enter go on to the next room in the list. But rule 9 lets nobody play the
-  Garden before ten socks, and the ticket doesn't name it. So rule 9 stands: T does nothing on a shut
-  Garden, and a Porch practice then leads to the menu.
+None.
 
 ## Rules that must always hold
 1. The lace never grows or shrinks: the two free ends and the wrapped parts add up to one length.
@@ -72,7 +69,8 @@
   across or down. A notice needs a row of its own, so it can itself make eight rows too short.
 - In 16 colors, furniture, puddles, hooks, brackets, socks, the lace, the shoe and the hand differ from
   the wall by more than a brighter shade, and the lace's two ends differ from each other.
-- When the target is off the screen, an arrow marks the edge that it's beyond.
+- When the target is off the screen, an arrow marks the edge that it's beyond. The shoe and the hand
+  can hide the aim's brackets.
 - Alt with a letter, Space or Enter does nothing, in a room or in the menu.
 - Q pauses a chase that's under way, and quits at any other time.
 - If the records can't be read, the game exits with 1 and leaves the file alone. If they can't be

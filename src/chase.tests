@@ -1,7 +1,8 @@
 import ./geometry { point, rect }
 import ./house
 import ./room { Puddle }
-import ./steady_player
+import ./testing/chases { play_out, play_out_commands, take_turn, wait }
+import ./testing/steady_player
 
 const dry = Room {
   width: 120 * pixel,
@@ -10,25 +11,12 @@ const dry = Room {
   hooks: [point(30, 20), point(40, 2), point(100, 2)],
 }
 
-fn Chase.wait(edit self, ticks: Int) {
-  for _ in 0..ticks { @tick() }
-}
-
-fn run_forward(room: Room) -> Chase {
-  var chase = Chase.new(room)
-  while not chase.is_over() {
-    chase.obey(:lean(:forward))
-    chase.tick()
-  }
-
-  chase
-}
+fn run_forward(room: Room) -> Chase { play_out(room, 1, _ => :lean(:forward)) }
 
 test "nothing moves until the player does, and aiming is free" {
   var chase = Chase.new(dry)
   chase.obey(:aim_farther)
-  chase.obey(:aim_nearer)
-  chase.wait(1000)
+  take_turn(edit chase, :aim_nearer, 1000)
   expect chase == Chase.new(dry)
 }
 
@@ -41,13 +29,11 @@ test "running across a dry room escapes it, and one with a puddle doesn't" {
 
 test "the hand grabs a shoe that dawdles, and then nothing changes" {
   var chase = Chase.new(dry)
-  chase.obey(:hop)
-  chase.wait(1000)
+  take_turn(edit chase, :hop, 1000)
   expect chase.status is :grabbed and chase.ticks == 190
 
   ended = chase
-  chase.obey(:throw_or_let_go(:left))
-  chase.tick()
+  take_turn(edit chase, :throw_or_let_go(:left), 1)
   expect chase == ended
 }
 
@@ -56,8 +42,7 @@ test "the hand and the door count at any height" {
   expect run_forward(shelf) is Chase { status: :escaped, ticks: 382, .. }
 
   var chase = Chase.new(shelf)
-  chase.obey(:lean(:upright))
-  chase.wait(1000)
+  take_turn(edit chase, :lean(:upright), 1000)
   expect chase.status is :grabbed and chase.ticks == 190
 }
 
@@ -68,10 +53,9 @@ test "a hand that's far behind hurries" {
 
 test "a press of an arrow lasts 0.4 s" {
   var chase = Chase.new(dry)
-  chase.obey(:lean(:forward))
-  chase.wait(40)
+  take_turn(edit chase, :lean(:forward), 40)
   speed = chase.shoe.velocity.x
-  chase.wait(1)
+  wait(edit chase, 1)
   expect speed == 2400 and chase.shoe.velocity.x < speed
 }
 
@@ -122,8 +106,7 @@ test "a hook is left behind at six pixels" {
   var chase = Chase.new(dry)
   while chase.shoe.at.x < 36 * pixel {
     expect chase.target() == point(30, 20)
-    chase.obey(:lean(:forward))
-    chase.tick()
+    take_turn(edit chase, :lean(:forward), 1)
   }
 
   expect chase.target() == point(40, 2)
@@ -134,7 +117,7 @@ test "a catch ends the reeling that was under way" {
   chase.obey(:reel_in)
   chase.obey(:throw_or_let_go(:left))
   caught_with = chase.shoe.lace.left.free
-  chase.wait(30)
+  wait(edit chase, 30)
   expect chase.shoe.lace.left.free == caught_with
 }
 
@@ -145,34 +128,20 @@ test "reeling acts on the end that caught last, and then on the one that's left"
   chase.obey(:throw_or_let_go(:right))
 
   before = chase.shoe.lace.right.free
-  chase.obey(:reel_in)
-  chase.wait(30)
+  take_turn(edit chase, :reel_in, 30)
   expect chase.lead() == :right and chase.shoe.lace.right.free == before - 54_000
 
-  chase.obey(:pay_out)
-  chase.wait(30)
+  take_turn(edit chase, :pay_out, 30)
   expect chase.shoe.lace.right.free == before
 
   chase.obey(:throw_or_let_go(:right))
   expect chase.lead() == :left
 }
 
-// Plays to the end, with a command every 0.3 s, and calls `look` after each tick.
-fn watch(room: Room, commands: [Command], look: fn(Chase)) -> Chase {
-  var chase = Chase.new(room)
-  while not chase.is_over() {
-    if chase.ticks % 30 == 0 and commands.get(chase.ticks / 30) is some(next) { chase.obey(next) }
-    chase.tick()
-    look(chase)
-  }
-
-  chase
-}
-
 test "a sock is picked as either end wraps it, is kept when that's undone, and counts once" {
   side = each(Side.all)
   var changes = List<Int>(), was_wrapped = false
-  ended = watch(house.rooms[1], [:throw_or_let_go(side), :reel_in, :reel_in], chase => {
+  ended = play_out_commands(house.rooms[1], [:throw_or_let_go(side), :reel_in, :reel_in], chase => {
     expect chase.socks() == if chase.ticks < 138 { 0 } else { 1 }
     is_wrapped = chase.shoe.lace.end(side).wraps.any(wrap => wrap.at == point(50, 12))
     if is_wrapped != was_wrapped { changes.push(chase.ticks) }
@@ -184,7 +153,7 @@ test "a sock is picked as either end wraps it, is kept when that's undone, and c
 
 test "a sock is kept after letting go" {
   throw: Command = :throw_or_let_go(:right)
-  ended = watch(house.rooms[1], [throw, :reel_in, :reel_in, :aim_nearer, :hop, throw], _ => {})
+  ended = play_out_commands(house.rooms[1], [throw, :reel_in, :reel_in, :aim_nearer, :hop, throw])
   expect not ended.shoe.is_hooked(:right) and ended.socks() == 1
 }
 
@@ -193,16 +162,20 @@ test "a wrap that's made and undone within one tick picks its sock" {
   commands = [right, :reel_in, :reel_in, :lean(:forward), left, :pay_out, :pay_out]
 
   // Reeling pulls the left end onto the bookshelf's far corner, and it drops off again at once.
-  _ = watch(house.rooms[1], commands, chase => {
+  _ = play_out_commands(house.rooms[1], commands, chase => {
     if chase.ticks <= 195 { expect chase.shoe.lace.left.wraps.is_empty() }
     expect chase.has_sock(point(60, 12)) == (chase.ticks >= 195)
   })
 }
 
 test "a swing that never wraps picks no sock" {
-  ended = watch(house.rooms[1], [:throw_or_let_go(:right), :reel_in, :reel_in, :reel_in], chase => {
-    expect chase.shoe.lace.right.wraps.is_empty() and chase.socks() == 0
-  })
+  ended = play_out_commands(
+    house.rooms[1],
+    [:throw_or_let_go(:right), :reel_in, :reel_in, :reel_in],
+    chase => {
+      expect chase.shoe.lace.right.wraps.is_empty() and chase.socks() == 0
+    },
+  )
 
   expect ended is Chase { status: :grabbed, ticks: 629, .. }
 }
@@ -212,17 +185,14 @@ test "catching a sock's hook, or running through it, neither picks it nor stops 
   expect run_forward(room) is Chase { status: :escaped, ticks: 382, .. }
   expect run_forward(room).socks() == 0
 
-  ended = watch(room, [:throw_or_let_go(:left), :reel_in, :reel_in, :reel_in], _ => {})
+  ended = play_out_commands(room, [:throw_or_let_go(:left), :reel_in, :reel_in, :reel_in])
   expect ended.shoe.lace.left.hook == point(40, 37) and ended.socks() == 0
 }
 
 test "nothing grabs a shoe that dawdles in a practice, or runs back to the wall" {
   var chase = Chase.new(dry, :practice)
   lean = each<Lean>(:upright, :backward)
-  for _ in 0..100 {
-    chase.obey(:lean(lean))
-    chase.wait(40)
-  }
+  for _ in 0..100 { take_turn(edit chase, :lean(lean), 40) }
 
   expect chase is Chase { status: :running, ticks: 4000, hand: none, .. }
 }
@@ -238,10 +208,8 @@ test "the same keys do the same in a practice, until the hand would grab" (
     var real = Chase.new(room), practice = Chase.new(room, :practice)
     for turn in 0..60 {
       command = (slips.get(turn) else none) else steady_player.next_command(real)
-      real.obey(command)
-      practice.obey(command)
-      real.wait(pace)
-      practice.wait(pace)
+      take_turn(edit real, command, pace)
+      take_turn(edit practice, command, pace)
       if real.status is :grabbed { break }
       expect practice == Chase { ..real, hand: none }
     }

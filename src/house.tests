@@ -4,26 +4,14 @@ import ./chase { Chase, Command }
 import ./geometry { Point, Rect, pixel }
 import ./lace { Side, Wrap }
 import ./shoe { radius }
-import ./steady_player
-
-// Plays to the end, with one command every `pace` ticks.
-fn play(room: Room, pace: Int, choose: fn(Chase) -> Command) -> Chase {
-  var chase = Chase.new(room)
-  while not chase.is_over() {
-    chase.obey(choose(chase))
-    for _ in 0..pace { chase.tick() }
-  }
-
-  chase
-}
+import ./testing/chases { play_out, play_out_steadily }
+import ./testing/steady_player
 
 test "a steady player usually escapes each room, at two to four keys a second" {
   room = rooms[each(0..rooms.size)]
   var escapes = 0
   for pace in 25..45 {
-    if play(room, pace, chase => steady_player.next_command(chase)).status is :escaped {
-      escapes += 1
-    }
+    if play_out_steadily(room, pace).status is :escaped { escapes += 1 }
   }
 
   expect escapes >= 12
@@ -33,7 +21,7 @@ test "no room can be crossed by running and hopping" {
   room = rooms[each(0..rooms.size)]
   for strides in 2..20 {
     chase =
-      play(room, 10, now => if now.ticks / 10 % strides == 1 { :hop } else { :lean(:forward) })
+      play_out(room, 10, now => if now.ticks / 10 % strides == 1 { :hop } else { :lean(:forward) })
     expect chase.status is not :escaped
   }
 }
@@ -52,9 +40,7 @@ test "each room has three socks, each on its own corner or hook" {
 
 test "plain hand-over-hand play picks at most one sock a room" {
   room = rooms[each(0..rooms.size)]
-  for pace in 20..=60 {
-    expect play(room, pace, chase => steady_player.next_command(chase)).socks() <= 1
-  }
+  for pace in 20..=60 { expect play_out_steadily(room, pace).socks() <= 1 }
 }
 
 test "each room has a name of its own to keep its records under, as in earlier saves" {
@@ -221,7 +207,7 @@ test "the same keys give the same endings, times and throws as ever in the house
   for room in rooms[..6] {
     var rng = random.new(1), escapes = 0, soakings = 0, ticks = 0, throws = 0
     for pace in 20..50 {
-      chase = play(room, pace, now => sloppy_command(now, edit rng))
+      chase = play_out(room, pace, now => sloppy_command(now, edit rng))
       if chase.status is :escaped { escapes += 1 }
       if chase.status is :soaked { soakings += 1 }
       ticks += chase.ticks

@@ -4,7 +4,7 @@ import system { FakeDisk, FakeEnv, FakeLog, FakeStdin, FakeStdout }
 import unix { FakeTerminal }
 import extra/tui
 import ./records { Score }
-import ./slow_terminal { Screen, Screens, SlowTerminal, Stall, Watcher }
+import ./testing/slow_terminal { Screen, Screens, SlowTerminal, Stall, Watcher }
 
 with Env = FakeEnv { vars: Map.of_pairs([("HOME", "home")]) },
   Fs, Disk, FileInfo, FileControl = FakeDisk.new(),

@@ -3,7 +3,7 @@ import ./chase { Command }
 import ./geometry { rect }
 import ./house
 import ./room { Sign }
-import ./steady_player
+import ./testing/chases { after_steady_turns, take_turn }
 
 fn text_of(chase: Chase, columns: Size = 80, rows: Size = 21) -> Text {
   var frame = Frame.new((columns, rows))
@@ -64,8 +64,7 @@ test "an arrow marks the edge that the target is beyond, and only then" {
 test "the hand is in sight even when it's far behind" {
   var chase = Chase.new(house.rooms[0])
   chase.obey(:throw_or_let_go(:right))
-  chase.obey(:lean(:forward))
-  for _ in 0..145 { chase.tick() }  // The fingers are spread at this tick.
+  take_turn(edit chase, :lean(:forward), 145)  // The fingers are spread at this tick.
   expect chase.hand is some(hand) and chase.shoe.at.x - hand.x > 40 * pixel
   expect text_of(chase)
     .lines()[..20]
@@ -79,8 +78,8 @@ test "a practice shows no hand, not even at the edge" {
     // Nothing but the hand is this far behind the shoe, and above the floor.
     expect text_of(real).lines()[..20].any(line => not is_blank_at_edge(line))
     expect text_of(practice).lines()[..20].all(line => is_blank_at_edge(line))
-    real.press(:lean(:forward), 30)
-    practice.press(:lean(:forward), 30)
+    take_turn(edit real, :lean(:forward), 30)
+    take_turn(edit practice, :lean(:forward), 30)
   }
 }
 
@@ -93,8 +92,7 @@ test "the scene can be drawn at any size, at any moment of a swing" (
 ) {
   var chase = Chase.new(house.rooms[0])
   chase.obey(:throw_or_let_go(:right))
-  chase.obey(:lean(:forward))
-  for _ in 0..ticks { chase.tick() }
+  take_turn(edit chase, :lean(:forward), ticks)
   picture = draw_scene(chase, Size(columns), Size(rows))
   expect picture.columns <= columns and picture.rows <= rows
 }
@@ -124,24 +122,19 @@ fn dots_of(chase: Chase, side: Side) -> List<Point> {
   dots
 }
 
-fn Chase.press(edit self, command: Command, ticks: Int) {
-  @obey(command)
-  for _ in 0..ticks { @tick() }
-}
-
 test "a miss at a far hook isn't drawn longer than the lace" {
   var chase = Chase.new(house.rooms[0])
   for _ in 0..4 { chase.obey(:aim_farther) }
-  chase.press(:throw_or_let_go(:right), 18)
+  take_turn(edit chase, :throw_or_let_go(:right), 18)
   farthest = dots_of(chase, :right).map(at => at.distance(chase.shoe.at)).max()
   expect farthest is some(length) and 20 * pixel < length <= 52 * pixel
 }
 
 test "a miss isn't drawn through the landing's bookshelf" {
   var chase = Chase.new(house.rooms[1])
-  chase.press(:throw_or_let_go(:right), 30)
-  chase.press(:reel_in, 36)
-  chase.press(:throw_or_let_go(:left), 18)
+  take_turn(edit chase, :throw_or_let_go(:right), 30)
+  take_turn(edit chase, :reel_in, 36)
+  take_turn(edit chase, :throw_or_let_go(:left), 18)
 
   shelf = rect(50, 6, 60, 12)
   expect not chase.shoe.is_hooked(:left) and shelf.blocks(chase.shoe.at, chase.target())
@@ -157,13 +150,12 @@ type Ticks = Int where 1 <= it <= 24
 data Shot { keys: Keys, aim: AimSteps, side: Side, ticks_since: Ticks }
 
 fn after_shot(room: Room, shot: Shot) -> Chase {
-  var chase = Chase.new(room)
-  for _ in 0..shot.keys { chase.press(steady_player.next_command(chase), 33) }
+  var chase = after_steady_turns(room, shot.keys)
   for _ in 0..shot.aim.abs() {
     chase.obey(if shot.aim > 0 { :aim_farther } else { :aim_nearer })
   }
 
-  chase.press(:throw_or_let_go(shot.side), shot.ticks_since)
+  take_turn(edit chase, :throw_or_let_go(shot.side), shot.ticks_since)
   chase
 }
 
@@ -229,8 +221,8 @@ test "a picked sock leaves its place, with stars that soon go" {
   room = house.rooms[1]
   var chase = Chase.new(room), bare = Chase.new(Room { ..room, socks: room.socks[1..] })
   for command in [Command.throw_or_let_go(:right), :reel_in, :reel_in] {
-    chase.press(command, 30)
-    bare.press(command, 30)
+    take_turn(edit chase, command, 30)
+    take_turn(edit bare, command, 30)
   }
 
   while chase.ticks < 220 {

@@ -3,7 +3,7 @@ import ./chase { Chase }
 import ./geometry { pixel, point }
 import ./house
 import ./records { Best, Records, Score, SockCount }
-import ./steady_player
+import ./testing/steady_player
 
 const up = "\x1b[A"
 const down = "\x1b[B"

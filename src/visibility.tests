@@ -12,7 +12,7 @@ import ./picture { Picture }
 import ./records { Records, Score }
 import ./room { Look, Room }
 import ./scene { draw_scene, lace_color, scene_rows }
-import ./steady_player
+import ./testing/chases { after_steady_turns, wait }
 
 data Cell { letter: Char, ink: Color, background: Color }
 
@@ -115,18 +115,6 @@ type RoomNumber = Int where 0 <= it < house.rooms.size
 type Keys = Int where 0 <= it <= 40
 type Ticks = Int where 0 <= it <= 300
 
-// The steady player presses some keys, and then leaves the shoe to the hand or the puddles.
-fn played(room: Room, keys: Keys, ticks: Ticks) -> Chase {
-  var chase = Chase.new(room)
-  for _ in 0..keys {
-    chase.obey(steady_player.next_command(chase))
-    for _ in 0..33 { chase.tick() }
-  }
-
-  for _ in 0..ticks { chase.tick() }
-  chase
-}
-
 // The shoe's pupil is the one thing that needn't stand out, since the shoe is all around it.
 fn is_pupil(cell: Cell) -> Bool { cell.ink == :rgb(0x10, 0x10, 0x18) }
 
@@ -174,7 +162,11 @@ test "in 16 colors, it all stands out at any moment of a chase" (
   ticks: Ticks,
 ) {
   set_time_limit(120s)
-  expect_all_in_sight(played(house.rooms[number], keys, ticks), :ansi16)
+
+  // The steady player presses some keys, and then leaves the shoe to the hand or the puddles.
+  var chase = after_steady_turns(house.rooms[number], keys)
+  wait(edit chase, ticks)
+  expect_all_in_sight(chase, :ansi16)
 }
 
 test "the lace's two ends differ in color" {

@@ -1,6 +1,6 @@
 // A player with no tricks, who goes hand over hand from each hook to the next.
-import ./chase { Chase, Command }
-import ./geometry { pixel }
+import ../chase { Chase, Command }
+import ../geometry { pixel }
 
 pub fn next_command(chase: Chase) -> Command {
   shoe = chase.shoe

@@ -1,9 +1,10 @@
 import math { pi, tau }
 import random
 import ./chase { Chase, Command }
-import ./geometry { Point, Rect, pixel }
+import ./geometry { Point, pixel }
 import ./lace { Side, Wrap }
 import ./shoe { radius }
+import ./testing/boxes { cuts_any }
 import ./testing/chases { play_out, play_out_steadily }
 import ./testing/steady_player
 
@@ -61,15 +62,6 @@ test "the Garden is the longest room, and alone has low hooks and a gap wider th
   expect outdoors.hooks.any(low => indoors.hooks.all(hook => low.y >= hook.y + 4 * pixel))
 }
 
-fn inside(piece: Rect) -> Rect {
-  Rect {
-    left: piece.left + 1,
-    top: piece.top + 1,
-    right: piece.right - 1,
-    bottom: piece.bottom - 1,
-  }
-}
-
 // Measures the lace as it lies in the room, without trusting the lengths that it has recorded.
 fn expect_sound(chase: Chase) {
   (room, shoe) = (chase.room, chase.shoe)
@@ -83,7 +75,7 @@ fn expect_sound(chase: Chase) {
     path.push(shoe.at)
 
     for i in 1..path.size {
-      expect not room.furniture.any(piece => inside(piece).blocks(path[i - 1], path[i]))
+      expect not cuts_any(room.furniture, path[i - 1], path[i])
       laid_out += path[i - 1].distance(path[i])
     }
 
@@ -150,24 +142,35 @@ fn expect_not_frozen(chase: Chase) {
   expect pivots.any(pivot => pivot.x >= shoe.at.x - pixel)
 }
 
+// Gives the command, and checks each of the next ticks while the chase goes on.
+fn take_checked_turn(edit chase: Chase, command: Command, ticks: Int, check_more: fn(Chase)) {
+  chase.obey(command)
+  for _ in 0..ticks {
+    before = chase
+    chase.tick()
+    if chase.status is not :running { break }
+    expect_sound(chase)
+    expect_wraps_follow(before, chase)
+    expect_socks_follow(before, chase)
+    check_more(chase)
+  }
+}
+
 // The room is dried and the hand is slowed, so that the flailing can go on.
 fn flail(room: Room, steady_commands: Int, commands: [Command]) {
   var chase = Chase.new(Room { ..room, puddles: [], hand_speed: -pixel }), still = 0
   for turn in 0..steady_commands + commands.size {
     is_steady = turn < steady_commands
-    chase.obey(
-      if is_steady { steady_player.next_command(chase) } else { commands[turn - steady_commands] }
-    )
-    for _ in 0..25 {
-      before = chase
-      chase.tick()
-      if chase.status is not :running { break }
-      expect_sound(chase)
-      expect_wraps_follow(before, chase)
-      expect_socks_follow(before, chase)
-      still = if chase.shoe.velocity.length() == 0 { still + 1 } else { 0 }
-      if still > 5 { expect_not_frozen(chase) }
+    command = if is_steady {
+      steady_player.next_command(chase)
+    } else {
+      commands[turn - steady_commands]
     }
+
+    take_checked_turn(edit chase, command, 25, now => {
+      still = if now.shoe.velocity.length() == 0 { still + 1 } else { 0 }
+      if still > 5 { expect_not_frozen(now) }
+    })
   }
 }
 
@@ -236,17 +239,8 @@ test "the lace holds, and nothing goes through furniture, in a long practice" {
     var chase = Chase.new(room, :practice)
     while not chase.is_over() and chase.ticks < 30_000 {
       is_steady = chase.ticks < steady_ticks
-      chase.obey(
-        if is_steady { steady_player.next_command(chase) } else { random_command(edit rng) }
-      )
-      for _ in 0..=rng.below(60) {
-        before = chase
-        chase.tick()
-        if chase.status is not :running { break }
-        expect_sound(chase)
-        expect_wraps_follow(before, chase)
-        expect_socks_follow(before, chase)
-      }
+      command = if is_steady { steady_player.next_command(chase) } else { random_command(edit rng) }
+      take_checked_turn(edit chase, command, 1 + rng.below(60), _ => {})
     }
 
     longest = max(longest, chase.ticks)

@@ -3,6 +3,7 @@ import ./chase { Command }
 import ./geometry { rect }
 import ./house
 import ./room { Sign }
+import ./testing/boxes { cuts_any }
 import ./testing/chases { after_steady_turns, take_turn }
 
 fn text_of(chase: Chase, columns: Size = 80, rows: Size = 21) -> Text {
@@ -180,15 +181,8 @@ test "a miss is never drawn in furniture, or beyond it" (shot: Shot) {
     if fling.caught is not none or chase.ticks - fling.tick >= fling_ticks { continue }
 
     // A dot that's on an edge may be rounded to the inside.
-    insides = room.furniture.map(piece => Rect {
-      left: piece.left + dot,
-      top: piece.top + dot,
-      right: piece.right - dot,
-      bottom: piece.bottom - dot,
-    })
-
     for at in dots_of(chase, fling.side) {
-      expect not insides.any(piece => piece.blocks(chase.shoe.at, at))
+      expect not cuts_any(room.furniture, chase.shoe.at, at, depth: dot)
     }
   }
 }

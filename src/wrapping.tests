@@ -1,4 +1,5 @@
 import ./geometry { Rect, point, rect }
+import ./testing/boxes { cuts_any }
 
 fn hanging_from(hook: Point) -> Lace {
   var lace = Lace.new()
@@ -111,13 +112,6 @@ test "a tangled route never cuts a box, and retracing it undoes every wrap" (
   turns: [Direction; 14],
 ) {
   boxes = [rect(1, 1, 3, 3), rect(-3, 1, -1, 3), rect(1, -3, 3, -1), rect(-3, -3, -1, -1)]
-  insides = boxes.map(box => Rect {
-    left: box.left + 1,
-    top: box.top + 1,
-    right: box.right - 1,
-    bottom: box.bottom - 1,
-  })
-
   var lace = hanging_from(point(0, 0)), route: List<(Int, Int)> = [(0, 0)]
   for direction in turns {
     here = route[route.size - 1]
@@ -128,9 +122,7 @@ test "a tangled route never cuts a box, and retracing it undoes every wrap" (
     var path: List<Point> = [point(0, 0)]
     path.append(carry(edit lace, [here, next], corners_of(boxes)))
     path.push(point(next.0, next.1))
-    for i in 1..path.size {
-      expect not insides.any(box => box.blocks(path[i - 1], path[i]))
-    }
+    for i in 1..path.size { expect not cuts_any(boxes, path[i - 1], path[i]) }
   }
 
   _ = carry(edit lace, route.reversed(), corners_of(boxes))

@@ -7,11 +7,9 @@ import server/scenarios {
 }
 import ./main
 import ./records { Best, Score }
+import ./testing/routes { bedroom_route, keys_of, landing_route }
 
 const file = "state/runaway-shoe/records.json"
-
-// A way out of the bedroom with five throws, at one key every 300 ms. > is the right arrow.
-const route = "dwwawwdwwdwawaddwad>>"
 
 fn on_machine(scene: fn()) {
   scenarios.run(main.main, autostart: false, settings: ["XDG_STATE_HOME=state"], scene)
@@ -35,15 +33,12 @@ fn start_game() -> HostProcess {
 
 fn escape_bedroom(games: [HostProcess]) {
   for game in games { game.type_text("\r") }
-  escape(games, route)
+  escape(games, bedroom_route)
 }
 
-fn escape(games: [HostProcess], keys: Str) {
-  for key in keys.chars {
-    for game in games {
-      game.type_text(if key == '>' { "\x1b[C" } else { "{key}" })
-    }
-
+fn escape(games: [HostProcess], route: Str) {
+  for key in keys_of(route) {
+    for game in games { game.type_text(key) }
     _ = tasks.sleep(300ms)
   }
 
@@ -184,7 +179,7 @@ test "socks are added to a file from before them, and are there in the next game
     expect lists(first, "Garden needs 10 more socks from the house")
 
     first.type_text("s\r")
-    escape([first], "dww>awdwwdawawdwwdwawaddwawwd")
+    escape([first], landing_route)
     expect shows(first, "8.41s, 7 throws and 1 sock") and quit(first) == 0
 
     second = start_game()
@@ -199,7 +194,7 @@ test "a practice's escape writes no file, and the next game has no records" with
   on_machine(() => {
     first = start_game()
     first.type_text("t")
-    escape([first], route)
+    escape([first], bedroom_route)
     expect shows(first, "only a practice") and quit(first) == 0
     expect read_file(file) is none
 
@@ -212,17 +207,16 @@ test "a practice leaves the file as it was, and a real escape after it is saved"
   run_as_written()
   on_machine(() => {
     before = `{"rooms":{"Landing":{"milliseconds":9000,"throws":6}}}`
-    keys = "dww>awdwwdawawdwwdwawaddwawwd"
     write_file(file, before)
     game = start_game()
     game.type_text("st")
-    escape([game], keys)
+    escape([game], landing_route)
     expect shows(game, "8.41s, 7 throws and 1 sock") and read_file(file) == before
 
     game.type_text("\x1b")
     expect shows(game, "Fastest escape") and lists(game, "Landing 9.00s 6 0 -")
     game.type_text("\r")
-    escape([game], keys)
+    escape([game], landing_route)
     expect saved().rooms
       == Map.of_pairs([("Landing", Best { milliseconds: 8410, throws: 6, socks: 1 })])
     expect quit(game) == 0
@@ -256,7 +250,7 @@ test "the escape that opens the Garden leaves it open in the next game" with sce
     write_file(file, json.encode(records))
     first = start_game()
     first.type_text("s\r")
-    escape([first], "dww>awdwwdawawdwwdwawaddwawwd")
+    escape([first], landing_route)
     expect quit(first) == 0
 
     second = start_game()

@@ -3,12 +3,10 @@ import ./chase { Chase }
 import ./geometry { pixel, point }
 import ./house
 import ./records { Best, Records, Score, SockCount }
+import ./testing/routes {
+  all_socks_route, bedroom_route, down, keys_of, landing_route, left, porch_route, right, up,
+}
 import ./testing/steady_player
-
-const up = "\x1b[A"
-const down = "\x1b[B"
-const right = "\x1b[C"
-const left = "\x1b[D"
 
 // The keys, as README.md gives them.
 table keys_for(command: Command) -> Str {
@@ -41,20 +39,9 @@ fn Player.play(edit self, keys: Str, frames: Int = 0) -> Text {
   @screen()
 }
 
-// Types a key every 0.3 s, and returns the screen. The arrows are written as <, >, ^ and v.
+// Types one of the route's keys every 0.3 s, and returns the screen.
 fn Player.follow(edit self, route: Str) -> Text {
-  for key in route.char_list() {
-    keys = match key {
-      '<' => left
-      '>' => right
-      '^' => up
-      'v' => down
-      else => "{key}"
-    }
-
-    _ = @play(keys, frames: 10)
-  }
-
+  for key in keys_of(route) { _ = @play(key, frames: 10) }
   @screen()
 }
 
@@ -207,23 +194,12 @@ test "the banner says which record was beaten" {
   expect screen.contains("fastest escape yet") and not screen.contains("fewest throws yet")
 }
 
-// A way through each room that picks all three socks.
-const sock_routes = [
-  "awwaaw>wd>saawwddw>d>a>",
-  ">a> dw>wwwdaaw^aa<w w<dwwwaawda",
-  ">a^va^awwww>dwadawdaawwwdda<d",
-  " aw^^>^dw>d<<avv> aw>wdwwwdwaa^a<a>>s<dwwdaawa",
-  ">as>>>^dwww>w><waawd<dwwwwd> a^aw>s^dwad>aa",
-  ">awaawaa aaswdwwasaw>aawwddwa<w< awwwsssds>>vvaa",
-  ">a>aa> d>aa<waadaawdw>w>aaddaw>d>> waaaw<a",
-]
-
 test "every room can be escaped with all three socks, at one key every 0.3 s" {
   set_time_limit(120s)
   var player = Player {}
   _ = player.play("\r")
-  for number, room in house.rooms {
-    screen = player.follow(sock_routes[number])
+  for room in house.rooms {
+    screen = player.follow(all_socks_route(room.name))
     chase = player.app.attempt?.chase else panic("the room is still showing")
     expect chase.room == room and chase.status is :escaped and screen.contains("and 3 socks")
 
@@ -235,9 +211,6 @@ test "every room can be escaped with all three socks, at one key every 0.3 s" {
 
   expect row_of(player.screen(), "Landing") == "9.10s 6 3 9.10s"
 }
-
-// Escapes the Landing in 8.41 s with 7 throws and one sock.
-const landing_route = "dww>awdwwdawawdwwdwawaddwawwd"
 
 // The lines of the banner that name a record, after an earlier escape with this score.
 fn records_beaten(earlier: Score, route: Str) -> List<Text> {
@@ -261,23 +234,25 @@ test "the banner names each record that's beaten, and none that's only matched" 
     == ["fastest escape"]
 
   full = Score { milliseconds: 9100, throws: 6, socks: 3 }
-  expect records_beaten(full, sock_routes[1]) == []
-  expect records_beaten(Score { ..full, milliseconds: 9110 }, sock_routes[1])
+  expect records_beaten(full, all_socks_route("Landing")) == []
+  expect records_beaten(Score { ..full, milliseconds: 9110 }, all_socks_route("Landing"))
     == ["fastest escape", "with all three"]
-  expect records_beaten(Score { milliseconds: 9110, throws: 7, socks: 2 }, sock_routes[1])
-    == ["fastest escape", "fewest throws", "most socks", "with all three"]
+  expect records_beaten(
+    Score { milliseconds: 9110, throws: 7, socks: 2 },
+    all_socks_route("Landing"),
+  ) == ["fastest escape", "fewest throws", "most socks", "with all three"]
 }
 
 test "catching the knob where a sock hangs doesn't pick it" {
   var player = Player {}
   _ = player.play("\r")
-  _ = player.follow("dwwawwdwwdwawa")
+  _ = player.follow(bedroom_route[..14])
   expect player.app.attempt?.chase.fling is some(throw)
     and throw.tick == 390
     and throw.caught == point(129, 15)
   expect house.rooms[0].socks.has(point(129, 15))
 
-  expect player.follow("ddwad>>").contains("6.10s, 5 throws and 0 socks")
+  expect player.follow(bedroom_route[14..]).contains("6.10s, 5 throws and 0 socks")
   expect row_of(player.play("\x1b"), "Bedroom") == "6.10s 5 0 -"
 }
 
@@ -345,9 +320,6 @@ test "the Garden opens at ten socks, of which none may be its own or an unknown 
   expect (player.app.attempt?.chase.room.name == "Garden") == (needed <= 0)
 }
 
-// Escapes the Porch with two socks.
-const two_sock_porch = ">a>  a>aaa> aas>dwa>sw waww>daa<a>a>aa>a"
-
 test "the Porch leads to the Garden only if that's open, counting the escape itself" {
   var player = Player { app: App.new(with_socks([2, 2, 2, 1, 1, 1])) }
   _ = player.play("{up}{up}\r")
@@ -356,7 +328,7 @@ test "the Porch leads to the Garden only if that's open, counting the escape its
   expect player.play("\r").contains("needs 1 more sock")
 
   _ = player.play("\r")
-  open = player.follow(two_sock_porch)
+  open = player.follow(porch_route)
   expect open.contains("FREE!") and open.contains("and 2 socks")
   expect open.contains("Enter for the Garden")
   expect player.play("\r").contains("Garden  ") and player.app.attempt?.chase.status == :ready
@@ -513,7 +485,7 @@ test "the status line still fits after three hours of practice" {
 test "a practice's escape sets no record, and Enter goes on to practice the next room" {
   var player = Player {}
   _ = player.play("t")
-  screen = player.follow("dwwawwdwwdwawaddwad>>")
+  screen = player.follow(bedroom_route)
   expect screen.contains("6.10s, 5 throws and 0 socks") and screen.contains("only a practice")
   expect screen.contains("Enter for the next room")
   expect is_fresh_practice(player.play("\r"), "Landing")
@@ -550,7 +522,7 @@ test "Enter leads a practice through every room that's open, and then to the men
   var screen = player.play("t")
   for number, room in rooms {
     expect is_fresh_practice(screen, room.name)
-    screen = player.follow(sock_routes[number])
+    screen = player.follow(all_socks_route(room.name))
     expect screen.contains("and 3 socks") and screen.contains("only a practice")
     expect screen.contains("Enter for the menu") == (number == rooms.size - 1)
     expect screen.contains("Enter for the Garden") == (is_open and room.name == "Porch")

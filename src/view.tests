@@ -1,72 +1,34 @@
-// A Session runs the view with no terminal.
 import ./chase { Chase }
 import ./geometry { pixel, point }
 import ./house
 import ./records { Best, Records, Score, SockCount }
+import ./testing/player { Player, bottom_line, expect_true_gauge, keys_for, row_of, status_of }
 import ./testing/routes {
   all_socks_route, bedroom_route, down, keys_of, landing_route, left, porch_route, right, up,
-}
-import ./testing/steady_player
-
-// The keys, as README.md gives them.
-table keys_for(command: Command) -> Str {
-  :throw_or_let_go(:left)  => "a"
-  :throw_or_let_go(:right) => "d"
-  :reel_in                 => "w"
-  :pay_out                 => "s"
-  :lean(:backward)         => left
-  :lean(:forward)          => right
-  :lean(:upright)          => ""
-  :aim_farther             => up
-  :aim_nearer              => down
-  :hop                     => " "
-}
-
-type Player { app: App = App.new(Records.new()), session: ui.Session = ui.Session.new((80, 24)) }
-
-fn Player.screen(edit self) -> Text {
-  @session.render((edit provider) => with ui.View = edit provider { show(edit @app) }).text()
-}
-
-// Types the keys, lets some frames go by, and returns the screen.
-fn Player.play(edit self, keys: Str, frames: Int = 0) -> Text {
-  @session.send_keys(keys)
-  for _ in 0..frames {
-    _ = @screen()
-    @session.advance(30ms)
-  }
-
-  @screen()
-}
-
-// Types one of the route's keys every 0.3 s, and returns the screen.
-fn Player.follow(edit self, route: Str) -> Text {
-  for key in keys_of(route) { _ = @play(key, frames: 10) }
-  @screen()
 }
 
 test "the status line counts a sock, which a chase that fails doesn't keep" {
   var player = Player {}
-  at_start = player.play("{down}\r")
+  at_start = player.press("{down}\r")
   _ = player.follow("dww")
-  expect player.play("", frames: 15).contains("1.35s  1 throw    0/3 socks")
-  expect player.play("", frames: 1).contains("1.38s  1 throw    1/3 socks")
+  expect player.wait(frames: 15).contains("1.35s  1 throw    0/3 socks")
+  expect player.wait(frames: 1).contains("1.38s  1 throw    1/3 socks")
 
-  grabbed = player.play("", frames: 140)
+  grabbed = player.wait(frames: 140)
   expect grabbed.contains("GOTCHA") and grabbed.contains("5.48s  1 throw    1/3 socks")
   expect player.app.records == Records.new()
-  expect player.play(each("\r", "r")) == at_start and at_start.contains("0/3 socks")
+  expect player.press(each("\r", "r")) == at_start and at_start.contains("0/3 socks")
 }
 
 test "the clock starts at the first move, and stops for a pause" {
   var player = Player {}
-  expect player.play("\r", frames: 10).contains("0.00s  0 throws")
-  expect player.play("d", frames: 10).contains("0.30s  1 throw")
+  expect player.press("\r", frames: 10).contains("0.00s  0 throws")
+  expect player.press("d", frames: 10).contains("0.30s  1 throw")
 
-  paused = player.play("pa", frames: 10)
+  paused = player.press("pa", frames: 10)
   expect paused.contains("0.30s  1 throw") and paused.contains("Paused")
-  expect player.play("p", frames: 10).contains("0.60s")
-  expect player.play("r", frames: 10).contains("0.00s  0 throws")
+  expect player.press("p", frames: 10).contains("0.60s")
+  expect player.press("r", frames: 10).contains("0.00s  0 throws")
 }
 
 test "each key gives its own command" {
@@ -84,7 +46,7 @@ test "each key gives its own command" {
 
   // From the second hook, the aim can go either way.
   var player = Player {}, expected = Chase.new(house.rooms[0])
-  _ = player.play("\r{up}{keys_for(command)}")
+  _ = player.press("\r{up}{keys_for(command)}")
   expected.obey(:aim_farther)
   expected.obey(command)
   expect player.app.attempt?.chase == expected
@@ -92,73 +54,54 @@ test "each key gives its own command" {
 
 test "the gauge shows one end growing as the other is reeled in" {
   var player = Player {}
-  expect player.play("\rD").contains("A loose {"━".repeat(28)}●{"━".repeat(28)} reels D")
-  expect player.play("w", frames: 10).contains("A loose {"━".repeat(33)}●{"━".repeat(23)} reels D")
+  expect player.press("\rD").contains("A loose {"━".repeat(28)}●{"━".repeat(28)} reels D")
+  expect player.press("w", frames: 10).contains("A loose {"━".repeat(33)}●{"━".repeat(23)} reels D")
 }
 
 test "running off the bed ends in the puddle, and Enter starts again" {
   var player = Player {}
-  expect player.play("\r{right}", frames: 60).contains("SPLOSH")
-  expect not player.play("\r").contains("SPLOSH") and player.app.attempt?.chase.status == :ready
+  expect player.press("\r{right}", frames: 60).contains("SPLOSH")
+  expect not player.press("\r").contains("SPLOSH") and player.app.attempt?.chase.status == :ready
   expect player.app.records == Records.new()
 }
 
 test "staying on the bed ends in gym class" {
   var player = Player {}
-  expect player.play("\r ", frames: 250).contains("GOTCHA")
+  expect player.press("\r ", frames: 250).contains("GOTCHA")
   expect player.app.records == Records.new()
-}
-
-// The gauge has a cell for each pixel of the lace, and marks those that are wrapped.
-fn expect_true_gauge(screen: Str, chase: Chase) {
-  gauge = screen.lines().first_where(line => line.contains("━")) else panic("there's no gauge")
-  (left_cells, some(right_cells)) = gauge.cut_text("●") else panic("the shoe isn't on it")
-  lace = chase.shoe.lace
-  expect gauge.count("━") + gauge.count("§") == 56
-  expect left_cells.count("§") == lace.left.wraps.sum(wrap => wrap.length) / pixel
-  expect right_cells.count("§") == lace.right.wraps.sum(wrap => wrap.length) / pixel
 }
 
 test "the gauge shows the wraps of either end" {
   var player = Player {}, has_wrapped = false
-  _ = player.play("{down}\r{each("a", "d")}")
+  _ = player.press("{down}\r{each("a", "d")}")
   for _ in 0..8 {
-    screen = player.play(right, frames: 8)
-    expect_true_gauge(screen, player.app.attempt?.chase else panic("the room is still showing"))
+    screen = player.press(right, frames: 8)
+    expect_true_gauge(screen, player.chase())
     has_wrapped = has_wrapped or screen.contains("§")
   }
 
   expect has_wrapped
 }
 
-fn Player.escape(edit self, frames_per_key: Int = 10) -> Text {
-  while @app.attempt is some(attempt) and not attempt.chase.is_over() {
-    screen = @play(keys_for(steady_player.next_command(attempt.chase)), frames_per_key)
-    expect_true_gauge(screen, @app.attempt?.chase else panic("the room is still showing"))
-  }
-
-  @screen()
-}
-
 test "an escape sets the room's records, and Enter goes on to the next room" {
   var player = Player {}
-  _ = player.play("\r")
-  expect player.escape().contains("ESCAPED!")
+  _ = player.press("\r")
+  expect player.finish_steadily().contains("ESCAPED!")
 
-  score = player.app.attempt?.chase.score() else panic("the room is still showing")
+  score = player.chase().score()
   expect player.app.records.rooms.entry_list().map(entry => (entry.key, entry.value))
     == [("Bedroom", Best { milliseconds: score.milliseconds, throws: score.throws })]
-  expect player.play("\r").contains("Landing  ")
+  expect player.press("\r").contains("Landing  ")
 }
 
 test "the whole house can be escaped by the keyboard, and each room gets its own record" {
   set_time_limit(120s)
   var player = Player {}, expected = Map<Text, Best>()
-  _ = player.play("\r")
+  _ = player.press("\r")
   for room in house.rooms[..house.garden_number] {
     // The steady player doesn't win at every pace, but wins every room at three keys a second.
-    screen = player.escape(frames_per_key: 11)
-    chase = player.app.attempt?.chase else panic("the room is still showing")
+    screen = player.finish_steadily(frames_per_key: 11)
+    chase = player.chase()
     expect chase.room == room and chase.status is :escaped
     expect screen.contains(if room.name == "Porch" { "FREE!" } else { "ESCAPED!" })
 
@@ -168,7 +111,7 @@ test "the whole house can be escaped by the keyboard, and each room gets its own
       socks: chase.socks(),
     }
 
-    _ = player.play("\r")
+    _ = player.press("\r")
     expect player.app.records.rooms == expected
   }
 
@@ -177,9 +120,9 @@ test "the whole house can be escaped by the keyboard, and each room gets its own
 
 test "a chase that's given up sets no record" {
   var player = Player {}
-  _ = player.play("\rd", frames: 10)
-  _ = player.play(each("", "p"))
-  _ = player.play(each("\x1b", "r", "qq"), frames: 10)
+  _ = player.press("\rd", frames: 10)
+  _ = player.press(each("", "p"))
+  _ = player.press(each("\x1b", "r", "qq"), frames: 10)
   expect player.session.has_quit() or player.app.attempt?.chase.status is none | some(:ready)
   expect player.app.records == Records.new()
 }
@@ -188,25 +131,25 @@ test "the banner says which record was beaten" {
   var records = Records.new()
   records.add("Bedroom", Score { milliseconds: 60_000, throws: 2 })
   var player = Player { app: App.new(records) }
-  expect player.play("{up}\r").contains("best 60.00s, 2")
+  expect player.press("{up}\r").contains("best 60.00s, 2")
 
-  screen = player.escape()
+  screen = player.finish_steadily()
   expect screen.contains("fastest escape yet") and not screen.contains("fewest throws yet")
 }
 
 test "every room can be escaped with all three socks, at one key every 0.3 s" {
   set_time_limit(120s)
   var player = Player {}
-  _ = player.play("\r")
+  _ = player.press("\r")
   for room in house.rooms {
     screen = player.follow(all_socks_route(room.name))
-    chase = player.app.attempt?.chase else panic("the room is still showing")
+    chase = player.chase()
     expect chase.room == room and chase.status is :escaped and screen.contains("and 3 socks")
 
     time = Size(10 * chase.ticks)
     expect player.app.records.rooms.get(room.name)
       == Best { milliseconds: time, throws: chase.throws, socks: 3, all_socks_milliseconds: time }
-    _ = player.play("\r")
+    _ = player.press("\r")
   }
 
   expect row_of(player.screen(), "Landing") == "9.10s 6 3 9.10s"
@@ -217,7 +160,7 @@ fn records_beaten(earlier: Score, route: Str) -> List<Text> {
   var records = Records.new()
   records.add("Landing", earlier)
   var player = Player { app: App.new(records) }
-  _ = player.play("{down}\r")
+  _ = player.press("{down}\r")
   screen = player.follow(route)
   expect screen.contains("ESCAPED!") and screen.contains("R to retry")
   ["fastest escape", "fewest throws", "most socks", "with all three"]
@@ -245,7 +188,7 @@ test "the banner names each record that's beaten, and none that's only matched" 
 
 test "catching the knob where a sock hangs doesn't pick it" {
   var player = Player {}
-  _ = player.play("\r")
+  _ = player.press("\r")
   _ = player.follow(bedroom_route[..14])
   expect player.app.attempt?.chase.fling is some(throw)
     and throw.tick == 390
@@ -253,13 +196,7 @@ test "catching the knob where a sock hangs doesn't pick it" {
   expect house.rooms[0].socks.has(point(129, 15))
 
   expect player.follow(bedroom_route[14..]).contains("6.10s, 5 throws and 0 socks")
-  expect row_of(player.play("\x1b"), "Bedroom") == "6.10s 5 0 -"
-}
-
-// What the menu says beside a room's name.
-fn row_of(screen: Str, room: Str) -> Text {
-  line = screen.lines().first_where(line => line.contains(room)) else panic("{room} isn't listed")
-  line.trim().trim_prefix(room).words().list().join(" ")
+  expect row_of(player.press("\x1b"), "Bedroom") == "6.10s 5 0 -"
 }
 
 test "the menu fits 80 by 24, and says when it's too narrow" {
@@ -280,13 +217,13 @@ test "the menu lists the records, and starts at the first room that has none" {
   expect row_of(player.screen(), "Bedroom") == "7.05s 3 0 -"
   expect row_of(player.screen(), "Landing") == "- - - -"
   expect player.app.selected == 1
-  expect player.play("{up}{up}{up}\r").contains("Porch  ")
+  expect player.press("{up}{up}{up}\r").contains("Porch  ")
 }
 
 test "any room of the house can be chosen from the start" {
   number = each(0..house.garden_number)
   var player = Player {}
-  expect player.play("{each(down, "s").repeat(number)}\r").contains("{house.rooms[number].name}  ")
+  expect player.press("{each(down, "s").repeat(number)}\r").contains("{house.rooms[number].name}  ")
   expect player.app.attempt?.chase.room == house.rooms[number]
 }
 
@@ -303,8 +240,8 @@ fn with_socks(counts: [SockCount]) -> Records {
 test "a shut Garden says what it needs, isn't selected at first and can't be started" {
   var player = Player { app: App.new(with_socks([2, 2, 2, 1, 1, 1])) }
   expect player.app.selected == 0
-  expect row_of(player.play(up), "Garden") == "needs 1 more sock from the house"
-  expect player.play(each("\r", " ", "r", "t")).contains("Fastest escape")
+  expect row_of(player.press(up), "Garden") == "needs 1 more sock from the house"
+  expect player.press(each("\r", " ", "r", "t")).contains("Fastest escape")
   expect player.app.attempt is none
 }
 
@@ -316,26 +253,26 @@ test "the Garden opens at ten socks, of which none may be its own or an unknown 
   var player = Player { app: App.new(records) }
   needed = 10 - counts[..6].sum(socks => Int(socks))
   expect row_of(player.screen(), "Garden").starts_with("needs {needed} more") == (needed > 0)
-  _ = player.play("{up}{each("\r", " ", "t")}")
+  _ = player.press("{up}{each("\r", " ", "t")}")
   expect (player.app.attempt?.chase.room.name == "Garden") == (needed <= 0)
 }
 
 test "the Porch leads to the Garden only if that's open, counting the escape itself" {
   var player = Player { app: App.new(with_socks([2, 2, 2, 1, 1, 1])) }
-  _ = player.play("{up}{up}\r")
-  shut = player.escape(frames_per_key: 11)
+  _ = player.press("{up}{up}\r")
+  shut = player.finish_steadily(frames_per_key: 11)
   expect shut.contains("and 1 sock") and shut.contains("Enter for the menu")
-  expect player.play("\r").contains("needs 1 more sock")
+  expect player.press("\r").contains("needs 1 more sock")
 
-  _ = player.play("\r")
+  _ = player.press("\r")
   open = player.follow(porch_route)
   expect open.contains("FREE!") and open.contains("and 2 socks")
   expect open.contains("Enter for the Garden")
-  expect player.play("\r").contains("Garden  ") and player.app.attempt?.chase.status == :ready
+  expect player.press("\r").contains("Garden  ") and player.app.attempt?.chase.status == :ready
 
-  last = player.escape()
+  last = player.finish_steadily()
   expect last.contains("FREE!") and last.contains("Enter for the menu")
-  expect player.play("\r").contains("Fastest escape") and player.app.records.rooms.has("Garden")
+  expect player.press("\r").contains("Fastest escape") and player.app.records.rooms.has("Garden")
 }
 
 test "an open Garden that hasn't been escaped is selected after the house" {
@@ -345,25 +282,25 @@ test "an open Garden that hasn't been escaped is selected after the house" {
 
 test "Q only pauses a chase, and quits the second time" {
   var player = Player {}
-  expect player.play("\rdq").contains("Paused") and not player.session.has_quit()
-  _ = player.play("q")
+  expect player.press("\rdq").contains("Paused") and not player.session.has_quit()
+  _ = player.press("q")
   expect player.session.has_quit()
 }
 
 test "a target that's off the screen is marked at the edge, even in a pause" {
   var player = Player {}
-  expect not player.play("\r{up}").contains("►")
-  expect player.play(up).lines()[3].ends_with("►")
-  expect player.play("dp").lines()[3].ends_with("►")
+  expect not player.press("\r{up}").contains("►")
+  expect player.press(up).lines()[3].ends_with("►")
+  expect player.press("dp").lines()[3].ends_with("►")
 }
 
 test "a pause covers none of the room, the status line or the gauge" {
   var player = Player {}
-  before = player.play("\r{up}{up}d", frames: each(0, 20))
-  paused = player.play(each("p", "q"))
+  before = player.press("\r{up}{up}d", frames: each(0, 20))
+  paused = player.press(each("p", "q"))
   expect paused.lines()[..23] == before.lines()[..23]
   expect paused.lines()[23].trim() == "Paused. P carries on, Q quits"
-  expect player.play("p") == before
+  expect player.press("p") == before
 }
 
 test "a terminal says that it's too narrow just when a line is cut off" {
@@ -372,26 +309,24 @@ test "a terminal says that it's too narrow just when a line is cut off" {
   records.add("Dining room", Score { milliseconds: 30_000, throws: 1000 })
   keys = "{down.repeat(each(0, 3))}\r"
   var wide = Player { app: App.new(records) }
-  whole = wide.play(keys).lines().map(line => copy line.trim())
+  whole = wide.press(keys).lines().map(line => copy line.trim())
 
   columns = each(20, 60, 72, 73, 74, 75, 76, 77, 78, 79, 80)
   var player = Player { app: App.new(records), session: ui.Session.new((columns, 24)) }
-  screen = player.play(keys)
+  screen = player.press(keys)
   is_cut_off = [0, 22, 23].any(row => whole[row].char_count() > columns)
   expect screen.contains("Too narrow") == is_cut_off
   expect is_cut_off or [0, 22, 23].all(row => screen.contains(whole[row]))
 
-  paused = player.play("dp")
+  paused = player.press("dp")
   expect paused.contains("Paused") and paused.contains("Too narrow") == is_cut_off
 }
 
 test "a screen of any size can be drawn" (columns: u8, rows: u8) {
   var player = Player { session: ui.Session.new((Int(columns), Int(rows))) }
   _ = player.screen()
-  _ = player.play("\rdp")
+  _ = player.press("\rdp")
 }
-
-fn status_of(screen: Str) -> Text { copy screen.lines()[0].trim() }
 
 // Whether the status line says that this room is being practiced, and hasn't been begun.
 fn is_fresh_practice(screen: Str, room: Str) -> Bool {
@@ -402,76 +337,74 @@ fn is_fresh_practice(screen: Str, room: Str) -> Bool {
 test "T in the menu starts a practice of the selected room, and Enter and Space a real chase" {
   number = each(0..house.rooms.size)
   var player = Player { app: App.new(with_socks([3, 3, 3, 1, 0, 0, 0])) }
-  expect player.play(down.repeat(number)).contains("T practice")
-  expect is_fresh_practice(player.play("t"), house.rooms[number].name)
+  expect player.press(down.repeat(number)).contains("T practice")
+  expect is_fresh_practice(player.press("t"), house.rooms[number].name)
 
-  _ = player.play("\x1b", frames: 10)
-  expect status_of(player.play(each("\r", " "))).ends_with("best 20.00s, 20")
+  _ = player.press("\x1b", frames: 10)
+  expect status_of(player.press(each("\r", " "))).ends_with("best 20.00s, 20")
   expect player.app.attempt?.chase == Chase.new(house.rooms[number])
 }
 
 test "a practice goes on for a minute with no hand, and R starts it afresh" {
   set_time_limit(120s)
   var player = Player {}
-  at_start = player.play("{down}t")
+  at_start = player.press("{down}t")
   _ = player.follow("dww")
-  expect player.play("", frames: 15).contains("1.35s  1 throw    0/3 socks  practice")
-  expect player.play("", frames: 1).contains("1.38s  1 throw    1/3 socks  practice")
+  expect player.wait(frames: 15).contains("1.35s  1 throw    0/3 socks  practice")
+  expect player.wait(frames: 1).contains("1.38s  1 throw    1/3 socks  practice")
 
-  for _ in 0..977 {
-    expect not status_of(player.play("", frames: 2)).contains("═")
-  }
+  for _ in 0..977 { expect not status_of(player.wait(frames: 2)).contains("═") }
 
   expect player.screen().contains("60.00s  1 throw    1/3 socks  practice")
   expect player.app.attempt?.chase is some(Chase { status: :running, hand: none, .. })
   expect player.screen().contains("reels D")
-  expect player.play("r") == at_start and is_fresh_practice(at_start, "Landing")
+  expect player.press("r") == at_start and is_fresh_practice(at_start, "Landing")
 }
 
 test "a practice can end in a puddle, and Enter starts another" {
   var player = Player {}
   key = each("t", "\r")
-  at_start = player.play("{down}{down}{key}")
+  at_start = player.press("{down}{down}{key}")
   _ = player.follow("dwd")
-  soaked = player.play("", frames: 20)
+  soaked = player.wait(frames: 20)
   expect soaked.contains("SPLOSH") and soaked.contains(" 1.19s")
-  expect player.play("\r") == at_start and is_fresh_practice(at_start, "Bathroom") == (key == "t")
+  expect player.press("\r") == at_start and is_fresh_practice(at_start, "Bathroom") == (key == "t")
 }
 
 test "T does nothing in a real chase, before it, during it or after it" {
   var player = Player {}
-  at_start = player.play("{down}\r")
-  expect player.play("t", frames: 10) == at_start
+  at_start = player.press("{down}\r")
+  expect player.press("t", frames: 10) == at_start
 
   _ = player.follow("dt")
-  grabbed = player.play("", frames: 80)
+  grabbed = player.wait(frames: 80)
   expect grabbed.contains("GOTCHA") and grabbed.contains(" 2.72s")
   expect status_of(grabbed).contains("═")
-  expect player.play("t", frames: 10) == grabbed
-  expect player.play("\r") == at_start and not at_start.contains("practice")
+  expect player.press("t", frames: 10) == grabbed
+  expect player.press("\r") == at_start and not at_start.contains("practice")
 }
 
 test "T does nothing in a practice, which can be paused like a real chase" {
   var player = Player {}
-  running = player.play("td", frames: 10)
-  expect player.play("t") == running
+  running = player.press("td", frames: 10)
+  expect player.press("t") == running
 
-  paused = player.play(each("p", "q"), frames: 10)
+  paused = player.press(each("p", "q"), frames: 10)
   expect paused.contains("Paused") and status_of(paused) == status_of(running)
-  expect player.play("t", frames: 10) == paused
-  expect is_fresh_practice(player.play("r"), "Bedroom")
+  expect player.press("t", frames: 10) == paused
+  expect is_fresh_practice(player.press("r"), "Bedroom")
 }
 
 test "the longest status line of a practice fits 80 by 24, and T works with Caps Lock on" {
   var player = Player {}
-  screen = player.play("SSST")
+  screen = player.press("SSST")
   expect is_fresh_practice(screen, "Dining room") and not screen.contains("Too narrow")
 }
 
 test "the status line still fits after three hours of practice" {
   set_time_limit(120s)
   var player = Player {}
-  _ = player.play("ssst{up.repeat(9)}")
+  _ = player.press("ssst{up.repeat(9)}")
   for _ in 0..10_800 {
     player.app.obey(:throw_or_let_go(:right))
     for _ in 0..100 { player.app.tick() }
@@ -484,13 +417,13 @@ test "the status line still fits after three hours of practice" {
 
 test "a practice's escape sets no record, and Enter goes on to practice the next room" {
   var player = Player {}
-  _ = player.play("t")
+  _ = player.press("t")
   screen = player.follow(bedroom_route)
   expect screen.contains("6.10s, 5 throws and 0 socks") and screen.contains("only a practice")
   expect screen.contains("Enter for the next room")
-  expect is_fresh_practice(player.play("\r"), "Landing")
+  expect is_fresh_practice(player.press("\r"), "Landing")
 
-  menu = player.play("\x1b", frames: 10)
+  menu = player.press("\x1b", frames: 10)
   expect row_of(menu, "Bedroom") == "- - - -" and player.app.records == Records.new()
 }
 
@@ -498,17 +431,17 @@ test "a practice's banner names no record, and the same keys in a real chase the
   var records = Records.new()
   records.add("Landing", Score { milliseconds: 9000, throws: 6 })
   var player = Player { app: App.new(records) }
-  _ = player.play("{down}t")
+  _ = player.press("{down}t")
   practiced = player.follow(landing_route)
   expect practiced.contains("8.41s, 7 throws and 1 sock") and practiced.contains("only a practice")
   expect not practiced.contains("Your ") and not practiced.contains("best")
-  expect row_of(player.play("\x1b", frames: 10), "Landing") == "9.00s 6 0 -"
+  expect row_of(player.press("\x1b", frames: 10), "Landing") == "9.00s 6 0 -"
 
-  expect status_of(player.play("\r")).ends_with("best 9.00s, 6")
+  expect status_of(player.press("\r")).ends_with("best 9.00s, 6")
   real = player.follow(landing_route)
   expect real.contains("Your fastest escape yet") and real.contains("Your most socks yet")
   expect real.count("Your ") == 2 and not real.contains("practice") and real.contains("═")
-  expect row_of(player.play("\x1b", frames: 10), "Landing") == "8.41s 6 1 -"
+  expect row_of(player.press("\x1b", frames: 10), "Landing") == "8.41s 6 1 -"
 }
 
 test "Enter leads a practice through every room that's open, and then to the menu" {
@@ -519,7 +452,7 @@ test "Enter leads a practice through every room that's open, and then to the men
   records = with_socks([2, 2, 2, 1, 1, if is_open { 2 } else { 1 }, 0])
   rooms = house.rooms[..if is_open { 7 } else { 6 }]
   var player = Player { app: App.new(records) }
-  var screen = player.play("t")
+  var screen = player.press("t")
   for number, room in rooms {
     expect is_fresh_practice(screen, room.name)
     screen = player.follow(all_socks_route(room.name))
@@ -527,7 +460,7 @@ test "Enter leads a practice through every room that's open, and then to the men
     expect screen.contains("Enter for the menu") == (number == rooms.size - 1)
     expect screen.contains("Enter for the Garden") == (is_open and room.name == "Porch")
     expect not screen.contains("Your ")
-    screen = player.play("\r")
+    screen = player.press("\r")
   }
 
   expect screen.contains("Fastest escape") and player.app.records == records
@@ -535,29 +468,22 @@ test "Enter leads a practice through every room that's open, and then to the men
 
 test "R after a practice's escape practices the same room again" {
   var player = Player {}
-  at_start = player.play("{down}t")
+  at_start = player.press("{down}t")
   expect player.follow(landing_route).contains("R to retry")
-  expect player.play("r") == at_start
+  expect player.press("r") == at_start
 }
-
-fn bottom_line(screen: Str) -> Text { copy screen.lines().last()?.trim() else "" }
 
 test "with fewer than 24 rows, the bottom line says so, and the game goes on" {
   var player = Player { session: ui.Session.new((80, 23)) }
-  expect bottom_line(player.play("s\r")) == "Too short: the terminal needs 24 rows"
-  expect player.play("d", frames: 10).contains("0.30s  1 throw")
-  expect bottom_line(player.play("p")) == "Paused. Too short: needs 24. P carries on, Q quits"
+  expect bottom_line(player.press("s\r")) == "Too short: the terminal needs 24 rows"
+  expect player.press("d", frames: 10).contains("0.30s  1 throw")
+  expect bottom_line(player.press("p")) == "Paused. Too short: needs 24. P carries on, Q quits"
 
   player.session.resize((60, 20))
   expect bottom_line(player.screen()) == "Paused. Too narrow. Too short: needs 24"
 
   player.session.resize((80, 24))
-  expect bottom_line(player.play("p")).starts_with("A D throw/let go")
-}
-
-fn Player.highlighted(edit self) -> Text {
-  frame = @session.render((edit provider) => with ui.View = edit provider { show(edit @app) })
-  ui.highlighted_text(frame)
+  expect bottom_line(player.press("p")).starts_with("A D throw/let go")
 }
 
 test "a menu of eight rows says that it's too narrow" {
@@ -568,23 +494,19 @@ test "a menu of eight rows says that it's too narrow" {
 test "a menu of six rows says that it's too short, and shows the room that's selected" {
   var player = Player { session: ui.Session.new((80, 6)) }
   expect player.screen().contains("Too short") and player.highlighted().contains("Bedroom")
-  expect player.play(up).contains("Too short") and player.highlighted().contains("Garden")
+  expect player.press(up).contains("Too short") and player.highlighted().contains("Garden")
 }
 
 test "at any height, the menu shows the selected room, and says just how its table is cut off" {
   set_time_limit(120s)
   (columns, rows) = (each(32, 60, 73, 74, 80), each(2..=24))
-  warning = each<Str?>(none, "Records not saved: the disk is full")
-  var player = Player { session: ui.Session.new((columns, rows)) }
+  warning = each<Text?>(none, "Records not saved: the disk is full")
+  var player = Player { session: ui.Session.new((columns, rows)), warning }
   for room in house.rooms {
-    frame = player.session.render((edit provider) => with ui.View = edit provider {
-      show(edit player.app, warning: warning)
-    })
-
-    screen = frame.text()
+    screen = player.screen()
     has_every_row =
       screen.contains("Fastest escape") and house.rooms.all(other => screen.contains(other.name))
-    expect ui.highlighted_text(frame).contains(room.name)
+    expect player.highlighted().contains(room.name)
     expect screen.lower_ascii().contains("short") == not has_every_row
     expect screen.lower_ascii().contains("narrow") == (columns < 74)
     expect screen.lower_ascii().contains("not saved") == (warning is not none)

@@ -1,4 +1,5 @@
 // Keys do nothing with Alt, which a terminal sends as an Esc just before the key.
+import ./testing/rooms { down_to }
 import ./testing/slow_terminal { Screen, screens_shown }
 
 fn screen_at(screens: [Screen], time: Duration) -> Text {
@@ -11,7 +12,7 @@ test "a slip onto Alt does nothing in a practice, in a pause or in the menu" {
   run_as_written()
   screens = screens_shown(
     typed: [
-      (1s, "st"),
+      (1s, down_to("Landing") + "t"),
       (2s, "d"),
       (2.315s, "w"),
       (2.615s, "w"),
@@ -43,7 +44,14 @@ test "Alt with any letter, Space or Enter changes no screen, wherever it's press
 
   // The menu, and then a room: before the clock starts, in a chase, a practice and a pause, and
   // after a grab.
-  (start, from) = each(("", 2s), ("\r", 2s), ("\rd", 2s), ("td", 2s), ("\rdp", 2s), ("s\rd", 4s))
+  (start, from) = each<(Text, Duration)>(
+    ("", 2s),
+    ("\r", 2s),
+    ("\rd", 2s),
+    ("td", 2s),
+    ("\rdp", 2s),
+    (down_to("Landing") + "\rd", 4s),
+  )
   letters = "abcdefghijklmnopqrstuvwxyz"
   keys = "{letters}{letters.upper_ascii()} \r".char_list()
   slips = List.filled_by(keys.size, i => (from + 60ms * i + 5ms, alt("{keys[i]}")))

@@ -2,6 +2,7 @@ import ./geometry { point, rect }
 import ./house
 import ./room { Puddle }
 import ./testing/chases { play_out, play_out_commands, take_turn, wait }
+import ./testing/rooms { landing }
 import ./testing/steady_player
 
 const dry = Room {
@@ -141,7 +142,7 @@ test "reeling acts on the end that caught last, and then on the one that's left"
 test "a sock is picked as either end wraps it, is kept when that's undone, and counts once" {
   side = each(Side.all)
   var changes = List<Int>(), was_wrapped = false
-  ended = play_out_commands(house.rooms[1], [:throw_or_let_go(side), :reel_in, :reel_in], chase => {
+  ended = play_out_commands(landing, [:throw_or_let_go(side), :reel_in, :reel_in], chase => {
     expect chase.socks() == if chase.ticks < 138 { 0 } else { 1 }
     is_wrapped = chase.shoe.lace.end(side).wraps.any(wrap => wrap.at == point(50, 12))
     if is_wrapped != was_wrapped { changes.push(chase.ticks) }
@@ -153,7 +154,7 @@ test "a sock is picked as either end wraps it, is kept when that's undone, and c
 
 test "a sock is kept after letting go" {
   throw: Command = :throw_or_let_go(:right)
-  ended = play_out_commands(house.rooms[1], [throw, :reel_in, :reel_in, :aim_nearer, :hop, throw])
+  ended = play_out_commands(landing, [throw, :reel_in, :reel_in, :aim_nearer, :hop, throw])
   expect not ended.shoe.is_hooked(:right) and ended.socks() == 1
 }
 
@@ -162,7 +163,7 @@ test "a wrap that's made and undone within one tick picks its sock" {
   commands = [right, :reel_in, :reel_in, :lean(:forward), left, :pay_out, :pay_out]
 
   // Reeling pulls the left end onto the bookshelf's far corner, and it drops off again at once.
-  _ = play_out_commands(house.rooms[1], commands, chase => {
+  _ = play_out_commands(landing, commands, chase => {
     if chase.ticks <= 195 { expect chase.shoe.lace.left.wraps.is_empty() }
     expect chase.has_sock(point(60, 12)) == (chase.ticks >= 195)
   })
@@ -170,7 +171,7 @@ test "a wrap that's made and undone within one tick picks its sock" {
 
 test "a swing that never wraps picks no sock" {
   ended = play_out_commands(
-    house.rooms[1],
+    landing,
     [:throw_or_let_go(:right), :reel_in, :reel_in, :reel_in],
     chase => {
       expect chase.shoe.lace.right.wraps.is_empty() and chase.socks() == 0

@@ -207,7 +207,7 @@ fn sloppy_command(chase: Chase, edit rng: random.Rng) -> Command {
 // The totals are from the game as it was before socks. Records only mean something while they hold.
 test "the same keys give the same endings, times and throws as ever in the house" {
   var totals = List<(Int, Int, Int, Int)>()
-  for room in rooms[..6] {
+  for room in rooms[..garden_number] {
     var rng = random.new(1), escapes = 0, soakings = 0, ticks = 0, throws = 0
     for pace in 20..50 {
       chase = play_out(room, pace, now => sloppy_command(now, edit rng))

@@ -4,6 +4,7 @@ import system { FakeDisk, FakeEnv, FakeLog, FakeStdin, FakeStdout }
 import unix { FakeTerminal }
 import extra/tui
 import ./records { Score }
+import ./testing/rooms { down_to }
 
 with Env = FakeEnv { vars: Map.of_pairs([("HOME", "home")]) },
   Fs, Disk, FileInfo, FileControl = FakeDisk.new(),
@@ -71,7 +72,8 @@ test "a room is shown whole or says why not, and its bottom line gives every not
   run_as_written()
   set_time_limit(120s)
   (is_paused, is_unsaved) = (each(false, true), each(false, true))
-  lines = lines_shown(columns, rows, if is_paused { "s\rdp" } else { "s\r" }, is_unsaved)
+  keys = down_to("Landing") + if is_paused { "\rdp" } else { "\r" }
+  lines = lines_shown(columns, rows, keys, is_unsaved)
   bottom = (lines.last_where(line => not line.is_empty()) else panic("it's blank")).lower_ascii()
 
   expect bottom.starts_with("paused") == is_paused

@@ -7,6 +7,7 @@ import server/scenarios {
 }
 import ./main
 import ./records { Best, Score }
+import ./testing/rooms { down_to }
 import ./testing/routes { bedroom_route, keys_of, landing_route }
 
 const file = "state/runaway-shoe/records.json"
@@ -145,7 +146,7 @@ test "the warning takes the help's line and none of the room, until a save works
   run_as_written()
   on_machine(() => {
     game = start_game()
-    landing = lines_after(game, "s\r")
+    landing = lines_after(game, down_to("Landing") + "\r")
     _ = lines_after(game, "\x1b")
     write_file(file, "x")
     game.type_text("w")
@@ -178,7 +179,7 @@ test "socks are added to a file from before them, and are there in the next game
     expect lists(first, "Landing 9.00s 6 0 -")
     expect lists(first, "Garden needs 10 more socks from the house")
 
-    first.type_text("s\r")
+    first.type_text(down_to("Landing") + "\r")
     escape([first], landing_route)
     expect shows(first, "8.41s, 7 throws and 1 sock") and quit(first) == 0
 
@@ -209,7 +210,7 @@ test "a practice leaves the file as it was, and a real escape after it is saved"
     before = `{"rooms":{"Landing":{"milliseconds":9000,"throws":6}}}`
     write_file(file, before)
     game = start_game()
-    game.type_text("st")
+    game.type_text(down_to("Landing") + "t")
     escape([game], landing_route)
     expect shows(game, "8.41s, 7 throws and 1 sock") and read_file(file) == before
 
@@ -249,7 +250,7 @@ test "the escape that opens the Garden leaves it open in the next game" with sce
 
     write_file(file, json.encode(records))
     first = start_game()
-    first.type_text("s\r")
+    first.type_text(down_to("Landing") + "\r")
     escape([first], landing_route)
     expect quit(first) == 0
 

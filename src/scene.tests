@@ -5,6 +5,7 @@ import ./house
 import ./room { Sign }
 import ./testing/boxes { cuts_any }
 import ./testing/chases { after_steady_turns, take_turn }
+import ./testing/rooms { bedroom, landing }
 
 fn text_of(chase: Chase, columns: Size = 80, rows: Size = 21) -> Text {
   var frame = Frame.new((columns, rows))
@@ -13,13 +14,13 @@ fn text_of(chase: Chase, columns: Size = 80, rows: Size = 21) -> Text {
 }
 
 test "the bedroom shows its signs, its puddle and the hook that a throw would catch" {
-  text = text_of(Chase.new(house.rooms[0]))
+  text = text_of(Chase.new(bedroom))
   expect text.contains("GYM CLASS TODAY") and text.contains("~≈")
   expect text.lines()[2].contains("[J]")
 }
 
 test "a target that's out of reach is marked differently" {
-  var chase = Chase.new(house.rooms[0])
+  var chase = Chase.new(bedroom)
   chase.obey(:aim_farther)
   chase.obey(:aim_farther)
   text = text_of(chase, columns: 120)
@@ -27,7 +28,7 @@ test "a target that's out of reach is marked differently" {
 }
 
 test "so is one that's behind furniture" {
-  var room = copy house.rooms[0]
+  var room = copy bedroom
   room.furniture.push(rect(30, 8, 40, 18))
   text = text_of(Chase.new(room))
   expect text.contains("(J)") and not text.contains("[J]")
@@ -63,7 +64,7 @@ test "an arrow marks the edge that the target is beyond, and only then" {
 }
 
 test "the hand is in sight even when it's far behind" {
-  var chase = Chase.new(house.rooms[0])
+  var chase = Chase.new(bedroom)
   chase.obey(:throw_or_let_go(:right))
   take_turn(edit chase, :lean(:forward), 145)  // The fingers are spread at this tick.
   expect chase.hand is some(hand) and chase.shoe.at.x - hand.x > 40 * pixel
@@ -91,7 +92,7 @@ test "the scene can be drawn at any size, at any moment of a swing" (
   rows: u8,
   ticks: u8,
 ) {
-  var chase = Chase.new(house.rooms[0])
+  var chase = Chase.new(bedroom)
   chase.obey(:throw_or_let_go(:right))
   take_turn(edit chase, :lean(:forward), ticks)
   picture = draw_scene(chase, Size(columns), Size(rows))
@@ -124,7 +125,7 @@ fn dots_of(chase: Chase, side: Side) -> List<Point> {
 }
 
 test "a miss at a far hook isn't drawn longer than the lace" {
-  var chase = Chase.new(house.rooms[0])
+  var chase = Chase.new(bedroom)
   for _ in 0..4 { chase.obey(:aim_farther) }
   take_turn(edit chase, :throw_or_let_go(:right), 18)
   farthest = dots_of(chase, :right).map(at => at.distance(chase.shoe.at)).max()
@@ -132,7 +133,7 @@ test "a miss at a far hook isn't drawn longer than the lace" {
 }
 
 test "a miss isn't drawn through the landing's bookshelf" {
-  var chase = Chase.new(house.rooms[1])
+  var chase = Chase.new(landing)
   take_turn(edit chase, :throw_or_let_go(:right), 30)
   take_turn(edit chase, :reel_in, 36)
   take_turn(edit chase, :throw_or_let_go(:left), 18)
@@ -212,8 +213,7 @@ test "each sock is drawn whole, and hides no hook, bracket or sign" {
 }
 
 test "a picked sock leaves its place, with stars that soon go" {
-  room = house.rooms[1]
-  var chase = Chase.new(room), bare = Chase.new(Room { ..room, socks: room.socks[1..] })
+  var chase = Chase.new(landing), bare = Chase.new(Room { ..landing, socks: landing.socks[1..] })
   for command in [Command.throw_or_let_go(:right), :reel_in, :reel_in] {
     take_turn(edit chase, command, 30)
     take_turn(edit bare, command, 30)
@@ -233,5 +233,5 @@ test "a picked sock leaves its place, with stars that soon go" {
 }
 
 test "the bedroom has a sign that explains socks" {
-  expect text_of(Chase.new(house.rooms[0]), columns: 184).contains("To pick a sock, wrap the")
+  expect text_of(Chase.new(bedroom), columns: 184).contains("To pick a sock, wrap the")
 }

@@ -1,4 +1,5 @@
 // A slow or stalled terminal never costs the player time or a chase.
+import ./testing/rooms { down_to }
 import ./testing/routes { keys_of }
 import ./testing/slow_terminal { Lag, Screen, Stall, screens_shown }
 
@@ -39,7 +40,7 @@ test "the clock and the hand wait while the terminal is stalled" {
 test "a terminal that takes 10 kB a second only slows the game" {
   run_as_written()
   lag = Lag { slow_from: first_key + 700ms, time_per_kb: 100ms }
-  screens = screens_shown(timetable("st", "dww"), until: 20s, lag)
+  screens = screens_shown(timetable(down_to("Landing") + "t", "dww"), until: 20s, lag)
   times = screens.filter_map(screen => screen.clock())
   for i in 1..times.size { expect times[i] - times[i - 1] <= 200ms }
   expect times.last() is some(time) and time > 1s
@@ -67,7 +68,7 @@ test "however the terminal lags, I see every frame of the same chase, and none i
     time_per_kb: 1ms * slowness,
   }
 
-  screens = screens_shown(idle_keys + timetable("s\r", "d"), until: 5m, lag)
+  screens = screens_shown(idle_keys + timetable(down_to("Landing") + "\r", "d"), until: 5m, lag)
   frames = screens.filter_map(screen => screen.clock().map(time => (screen.at, time)))
   for i, (at, time) in frames {
     if i > 0 { expect time - frames[i - 1].1 <= 30ms }

@@ -3,13 +3,14 @@ import ./geometry { pixel, point }
 import ./house
 import ./records { Best, Records, Score, SockCount }
 import ./testing/player { Player, bottom_line, expect_true_gauge, keys_for, row_of, status_of }
+import ./testing/rooms { bedroom, down_to, number_of, with_socks }
 import ./testing/routes {
   all_socks_route, bedroom_route, down, keys_of, landing_route, left, porch_route, right, up,
 }
 
 test "the status line counts a sock, which a chase that fails doesn't keep" {
   var player = Player {}
-  at_start = player.press("{down}\r")
+  at_start = player.start("Landing")
   _ = player.follow("dww")
   expect player.wait(frames: 15).contains("1.35s  1 throw    0/3 socks")
   expect player.wait(frames: 1).contains("1.38s  1 throw    1/3 socks")
@@ -45,7 +46,7 @@ test "each key gives its own command" {
   )
 
   // From the second hook, the aim can go either way.
-  var player = Player {}, expected = Chase.new(house.rooms[0])
+  var player = Player {}, expected = Chase.new(bedroom)
   _ = player.press("\r{up}{keys_for(command)}")
   expected.obey(:aim_farther)
   expected.obey(command)
@@ -73,7 +74,8 @@ test "staying on the bed ends in gym class" {
 
 test "the gauge shows the wraps of either end" {
   var player = Player {}, has_wrapped = false
-  _ = player.press("{down}\r{each("a", "d")}")
+  _ = player.start("Landing")
+  _ = player.press(each("a", "d"))
   for _ in 0..8 {
     screen = player.press(right, frames: 8)
     expect_true_gauge(screen, player.chase())
@@ -131,7 +133,7 @@ test "the banner says which record was beaten" {
   var records = Records.new()
   records.add("Bedroom", Score { milliseconds: 60_000, throws: 2 })
   var player = Player { app: App.new(records) }
-  expect player.press("{up}\r").contains("best 60.00s, 2")
+  expect player.start("Bedroom").contains("best 60.00s, 2")
 
   screen = player.finish_steadily()
   expect screen.contains("fastest escape yet") and not screen.contains("fewest throws yet")
@@ -160,7 +162,7 @@ fn records_beaten(earlier: Score, route: Str) -> List<Text> {
   var records = Records.new()
   records.add("Landing", earlier)
   var player = Player { app: App.new(records) }
-  _ = player.press("{down}\r")
+  _ = player.start("Landing")
   screen = player.follow(route)
   expect screen.contains("ESCAPED!") and screen.contains("R to retry")
   ["fastest escape", "fewest throws", "most socks", "with all three"]
@@ -188,12 +190,12 @@ test "the banner names each record that's beaten, and none that's only matched" 
 
 test "catching the knob where a sock hangs doesn't pick it" {
   var player = Player {}
-  _ = player.press("\r")
+  _ = player.start("Bedroom")
   _ = player.follow(bedroom_route[..14])
   expect player.app.attempt?.chase.fling is some(throw)
     and throw.tick == 390
     and throw.caught == point(129, 15)
-  expect house.rooms[0].socks.has(point(129, 15))
+  expect bedroom.socks.has(point(129, 15))
 
   expect player.follow(bedroom_route[14..]).contains("6.10s, 5 throws and 0 socks")
   expect row_of(player.press("\x1b"), "Bedroom") == "6.10s 5 0 -"
@@ -216,7 +218,7 @@ test "the menu lists the records, and starts at the first room that has none" {
   var player = Player { app: App.new(records) }
   expect row_of(player.screen(), "Bedroom") == "7.05s 3 0 -"
   expect row_of(player.screen(), "Landing") == "- - - -"
-  expect player.app.selected == 1
+  expect player.app.selected == number_of("Landing")
   expect player.press("{up}{up}{up}\r").contains("Porch  ")
 }
 
@@ -227,19 +229,9 @@ test "any room of the house can be chosen from the start" {
   expect player.app.attempt?.chase.room == house.rooms[number]
 }
 
-// Records in which the first few rooms have been escaped, with these socks.
-fn with_socks(counts: [SockCount]) -> Records {
-  var records = Records.new()
-  for number, socks in counts {
-    records.add(house.rooms[number].name, Score { milliseconds: 20_000, throws: 20, socks })
-  }
-
-  records
-}
-
 test "a shut Garden says what it needs, isn't selected at first and can't be started" {
   var player = Player { app: App.new(with_socks([2, 2, 2, 1, 1, 1])) }
-  expect player.app.selected == 0
+  expect player.app.selected == number_of("Bedroom")
   expect row_of(player.press(up), "Garden") == "needs 1 more sock from the house"
   expect player.press(each("\r", " ", "r", "t")).contains("Fastest escape")
   expect player.app.attempt is none
@@ -259,7 +251,7 @@ test "the Garden opens at ten socks, of which none may be its own or an unknown 
 
 test "the Porch leads to the Garden only if that's open, counting the escape itself" {
   var player = Player { app: App.new(with_socks([2, 2, 2, 1, 1, 1])) }
-  _ = player.press("{up}{up}\r")
+  _ = player.start("Porch")
   shut = player.finish_steadily(frames_per_key: 11)
   expect shut.contains("and 1 sock") and shut.contains("Enter for the menu")
   expect player.press("\r").contains("needs 1 more sock")
@@ -277,7 +269,7 @@ test "the Porch leads to the Garden only if that's open, counting the escape its
 
 test "an open Garden that hasn't been escaped is selected after the house" {
   expect App.new(with_socks([2, 2, 2, 1, 1, 2])).selected == house.garden_number
-  expect App.new(with_socks([3, 3, 3, 1])).selected == 4
+  expect App.new(with_socks([3, 3, 3, 1])).selected == number_of("Kitchen")
 }
 
 test "Q only pauses a chase, and quits the second time" {
@@ -307,7 +299,7 @@ test "a terminal says that it's too narrow just when a line is cut off" {
   // The Dining room has the longest status line.
   var records = Records.new()
   records.add("Dining room", Score { milliseconds: 30_000, throws: 1000 })
-  keys = "{down.repeat(each(0, 3))}\r"
+  keys = down_to(each("Bedroom", "Dining room")) + "\r"
   var wide = Player { app: App.new(records) }
   whole = wide.press(keys).lines().map(line => copy line.trim())
 
@@ -348,7 +340,7 @@ test "T in the menu starts a practice of the selected room, and Enter and Space 
 test "a practice goes on for a minute with no hand, and R starts it afresh" {
   set_time_limit(120s)
   var player = Player {}
-  at_start = player.press("{down}t")
+  at_start = player.practice("Landing")
   _ = player.follow("dww")
   expect player.wait(frames: 15).contains("1.35s  1 throw    0/3 socks  practice")
   expect player.wait(frames: 1).contains("1.38s  1 throw    1/3 socks  practice")
@@ -364,7 +356,7 @@ test "a practice goes on for a minute with no hand, and R starts it afresh" {
 test "a practice can end in a puddle, and Enter starts another" {
   var player = Player {}
   key = each("t", "\r")
-  at_start = player.press("{down}{down}{key}")
+  at_start = player.press(down_to("Bathroom") + key)
   _ = player.follow("dwd")
   soaked = player.wait(frames: 20)
   expect soaked.contains("SPLOSH") and soaked.contains(" 1.19s")
@@ -373,7 +365,7 @@ test "a practice can end in a puddle, and Enter starts another" {
 
 test "T does nothing in a real chase, before it, during it or after it" {
   var player = Player {}
-  at_start = player.press("{down}\r")
+  at_start = player.start("Landing")
   expect player.press("t", frames: 10) == at_start
 
   _ = player.follow("dt")
@@ -404,7 +396,8 @@ test "the longest status line of a practice fits 80 by 24, and T works with Caps
 test "the status line still fits after three hours of practice" {
   set_time_limit(120s)
   var player = Player {}
-  _ = player.press("ssst{up.repeat(9)}")
+  _ = player.practice("Dining room")
+  _ = player.press(up.repeat(9))
   for _ in 0..10_800 {
     player.app.obey(:throw_or_let_go(:right))
     for _ in 0..100 { player.app.tick() }
@@ -417,7 +410,7 @@ test "the status line still fits after three hours of practice" {
 
 test "a practice's escape sets no record, and Enter goes on to practice the next room" {
   var player = Player {}
-  _ = player.press("t")
+  _ = player.practice("Bedroom")
   screen = player.follow(bedroom_route)
   expect screen.contains("6.10s, 5 throws and 0 socks") and screen.contains("only a practice")
   expect screen.contains("Enter for the next room")
@@ -431,7 +424,7 @@ test "a practice's banner names no record, and the same keys in a real chase the
   var records = Records.new()
   records.add("Landing", Score { milliseconds: 9000, throws: 6 })
   var player = Player { app: App.new(records) }
-  _ = player.press("{down}t")
+  _ = player.practice("Landing")
   practiced = player.follow(landing_route)
   expect practiced.contains("8.41s, 7 throws and 1 sock") and practiced.contains("only a practice")
   expect not practiced.contains("Your ") and not practiced.contains("best")
@@ -468,14 +461,14 @@ test "Enter leads a practice through every room that's open, and then to the men
 
 test "R after a practice's escape practices the same room again" {
   var player = Player {}
-  at_start = player.press("{down}t")
+  at_start = player.practice("Landing")
   expect player.follow(landing_route).contains("R to retry")
   expect player.press("r") == at_start
 }
 
 test "with fewer than 24 rows, the bottom line says so, and the game goes on" {
   var player = Player { session: ui.Session.new((80, 23)) }
-  expect bottom_line(player.press("s\r")) == "Too short: the terminal needs 24 rows"
+  expect bottom_line(player.start("Landing")) == "Too short: the terminal needs 24 rows"
   expect player.press("d", frames: 10).contains("0.30s  1 throw")
   expect bottom_line(player.press("p")) == "Paused. Too short: needs 24. P carries on, Q quits"
 

@@ -4,8 +4,10 @@ import extra/tui { Frame }
 import ../app { App }
 import ../chase { Chase, Command }
 import ../geometry { pixel }
+import ../house
 import ../records { Records }
 import ../view
+import ./rooms { number_of }
 import ./routes { down, keys_of, left, right, up }
 import ./steady_player
 
@@ -56,6 +58,16 @@ pub fn Player.press(edit self, keys: Str, frames: Int = 0) -> Text {
   @session.send_keys(keys)
   @wait(frames)
 }
+
+// Moves the menu's selection down to this room, and presses a key there.
+fn Player.choose(edit self, room: Str, key: Str) -> Text {
+  steps = (number_of(room) - @app.selected).floor_mod(house.rooms.size)
+  @press(down.repeat(steps) + key)
+}
+
+pub fn Player.start(edit self, room: Str) -> Text { @choose(room, "\r") }
+
+pub fn Player.practice(edit self, room: Str) -> Text { @choose(room, "t") }
 
 // Types one of the route's keys every 0.3 s.
 pub fn Player.follow(edit self, route: Str) -> Text {

@@ -1,0 +1,24 @@
+// The rooms by their names.
+import ../house
+import ../records { Records, Score, SockCount }
+import ../room { Room }
+
+pub fn number_of(name: Str) -> Int {
+  house.rooms.find_where(room => room.name == name) else panic("there's no {name}")
+}
+
+pub const bedroom: Room = house.rooms[number_of("Bedroom")]
+pub const landing: Room = house.rooms[number_of("Landing")]
+
+// The keys that move the menu's selection to this room, from the Bedroom.
+pub fn down_to(name: Str) -> Text { "s".repeat(number_of(name)) }
+
+// Records in which the first few rooms have been escaped, with these socks.
+pub fn with_socks(counts: [SockCount]) -> Records {
+  var records = Records.new()
+  for number, socks in counts {
+    records.add(house.rooms[number].name, Score { milliseconds: 20_000, throws: 20, socks })
+  }
+
+  records
+}

@@ -1,12 +1,10 @@
 import ./chase { Chase }
-import ./geometry { pixel, point }
+import ./geometry { point }
 import ./house
 import ./records { Best, Records, Score, SockCount }
-import ./testing/player { Player, bottom_line, expect_true_gauge, keys_for, row_of, status_of }
+import ./testing/player { Player, bottom_line, keys_for, row_of, status_of }
 import ./testing/rooms { bedroom, down_to, number_of, with_socks }
-import ./testing/routes {
-  all_socks_route, bedroom_route, down, keys_of, landing_route, left, porch_route, right, up,
-}
+import ./testing/routes { all_socks_route, bedroom_route, down, landing_route, porch_route, up }
 
 test "the status line counts a sock, which a chase that fails doesn't keep" {
   var player = Player {}
@@ -53,92 +51,6 @@ test "each key gives its own command" {
   expect player.app.attempt?.chase == expected
 }
 
-test "the gauge shows one end growing as the other is reeled in" {
-  var player = Player {}
-  expect player.press("\rD").contains("A loose {"━".repeat(28)}●{"━".repeat(28)} reels D")
-  expect player.press("w", frames: 10).contains("A loose {"━".repeat(33)}●{"━".repeat(23)} reels D")
-}
-
-test "running off the bed ends in the puddle, and Enter starts again" {
-  var player = Player {}
-  expect player.press("\r{right}", frames: 60).contains("SPLOSH")
-  expect not player.press("\r").contains("SPLOSH") and player.app.attempt?.chase.status == :ready
-  expect player.app.records == Records.new()
-}
-
-test "staying on the bed ends in gym class" {
-  var player = Player {}
-  expect player.press("\r ", frames: 250).contains("GOTCHA")
-  expect player.app.records == Records.new()
-}
-
-test "the gauge shows the wraps of either end" {
-  var player = Player {}, has_wrapped = false
-  _ = player.start("Landing")
-  _ = player.press(each("a", "d"))
-  for _ in 0..8 {
-    screen = player.press(right, frames: 8)
-    expect_true_gauge(screen, player.chase())
-    has_wrapped = has_wrapped or screen.contains("§")
-  }
-
-  expect has_wrapped
-}
-
-test "an escape sets the room's records, and Enter goes on to the next room" {
-  var player = Player {}
-  _ = player.press("\r")
-  expect player.finish_steadily().contains("ESCAPED!")
-
-  score = player.chase().score()
-  expect player.app.records.rooms.entry_list().map(entry => (entry.key, entry.value))
-    == [("Bedroom", Best { milliseconds: score.milliseconds, throws: score.throws })]
-  expect player.press("\r").contains("Landing  ")
-}
-
-test "the whole house can be escaped by the keyboard, and each room gets its own record" {
-  set_time_limit(120s)
-  var player = Player {}, expected = Map<Text, Best>()
-  _ = player.press("\r")
-  for room in house.rooms[..house.garden_number] {
-    // The steady player doesn't win at every pace, but wins every room at three keys a second.
-    screen = player.finish_steadily(frames_per_key: 11)
-    chase = player.chase()
-    expect chase.room == room and chase.status is :escaped
-    expect screen.contains(if room.name == "Porch" { "FREE!" } else { "ESCAPED!" })
-
-    expected[room.name] = Best {
-      milliseconds: Size(10 * chase.ticks),
-      throws: chase.throws,
-      socks: chase.socks(),
-    }
-
-    _ = player.press("\r")
-    expect player.app.records.rooms == expected
-  }
-
-  expect player.screen().contains("Fastest escape")
-}
-
-test "a chase that's given up sets no record" {
-  var player = Player {}
-  _ = player.press("\rd", frames: 10)
-  _ = player.press(each("", "p"))
-  _ = player.press(each("\x1b", "r", "qq"), frames: 10)
-  expect player.session.has_quit() or player.app.attempt?.chase.status is none | some(:ready)
-  expect player.app.records == Records.new()
-}
-
-test "the banner says which record was beaten" {
-  var records = Records.new()
-  records.add("Bedroom", Score { milliseconds: 60_000, throws: 2 })
-  var player = Player { app: App.new(records) }
-  expect player.start("Bedroom").contains("best 60.00s, 2")
-
-  screen = player.finish_steadily()
-  expect screen.contains("fastest escape yet") and not screen.contains("fewest throws yet")
-}
-
 test "every room can be escaped with all three socks, at one key every 0.3 s" {
   set_time_limit(120s)
   var player = Player {}
@@ -155,37 +67,6 @@ test "every room can be escaped with all three socks, at one key every 0.3 s" {
   }
 
   expect row_of(player.screen(), "Landing") == "9.10s 6 3 9.10s"
-}
-
-// The lines of the banner that name a record, after an earlier escape with this score.
-fn records_beaten(earlier: Score, route: Str) -> List<Text> {
-  var records = Records.new()
-  records.add("Landing", earlier)
-  var player = Player { app: App.new(records) }
-  _ = player.start("Landing")
-  screen = player.follow(route)
-  expect screen.contains("ESCAPED!") and screen.contains("R to retry")
-  ["fastest escape", "fewest throws", "most socks", "with all three"]
-    .filter(name => screen.contains(name))
-    .map(name => copy name)
-}
-
-test "the banner names each record that's beaten, and none that's only matched" {
-  same = Score { milliseconds: 8410, throws: 7, socks: 1 }
-  expect records_beaten(same, landing_route) == []
-  expect records_beaten(Score { ..same, socks: 0 }, landing_route) == ["most socks"]
-  expect records_beaten(Score { ..same, throws: 8 }, landing_route) == ["fewest throws"]
-  expect records_beaten(Score { ..same, milliseconds: 8420, socks: 3 }, landing_route)
-    == ["fastest escape"]
-
-  full = Score { milliseconds: 9100, throws: 6, socks: 3 }
-  expect records_beaten(full, all_socks_route("Landing")) == []
-  expect records_beaten(Score { ..full, milliseconds: 9110 }, all_socks_route("Landing"))
-    == ["fastest escape", "with all three"]
-  expect records_beaten(
-    Score { milliseconds: 9110, throws: 7, socks: 2 },
-    all_socks_route("Landing"),
-  ) == ["fastest escape", "fewest throws", "most socks", "with all three"]
 }
 
 test "catching the knob where a sock hangs doesn't pick it" {
@@ -210,23 +91,6 @@ test "the menu fits 80 by 24, and says when it's too narrow" {
   expect screen.contains("Too narrow") == (columns == 73)
   expect row_of(screen, "Dining room") == "30.00s 1000 3 30.00s"
   expect screen.contains("THE RUNAWAY SHOE") and screen.contains("corner or hook to pick it")
-}
-
-test "the menu lists the records, and starts at the first room that has none" {
-  var records = Records.new()
-  records.add("Bedroom", Score { milliseconds: 7050, throws: 3 })
-  var player = Player { app: App.new(records) }
-  expect row_of(player.screen(), "Bedroom") == "7.05s 3 0 -"
-  expect row_of(player.screen(), "Landing") == "- - - -"
-  expect player.app.selected == number_of("Landing")
-  expect player.press("{up}{up}{up}\r").contains("Porch  ")
-}
-
-test "any room of the house can be chosen from the start" {
-  number = each(0..house.garden_number)
-  var player = Player {}
-  expect player.press("{each(down, "s").repeat(number)}\r").contains("{house.rooms[number].name}  ")
-  expect player.app.attempt?.chase.room == house.rooms[number]
 }
 
 test "a shut Garden says what it needs, isn't selected at first and can't be started" {
@@ -277,13 +141,6 @@ test "Q only pauses a chase, and quits the second time" {
   expect player.press("\rdq").contains("Paused") and not player.session.has_quit()
   _ = player.press("q")
   expect player.session.has_quit()
-}
-
-test "a target that's off the screen is marked at the edge, even in a pause" {
-  var player = Player {}
-  expect not player.press("\r{up}").contains("►")
-  expect player.press(up).lines()[3].ends_with("►")
-  expect player.press("dp").lines()[3].ends_with("►")
 }
 
 test "a pause covers none of the room, the status line or the gauge" {

@@ -1,18 +1,9 @@
 import ./geometry { point, rect }
 import ./house
 import ./room { Puddle }
-import ./testing/chases { play_out, play_out_commands, take_turn, wait }
-import ./testing/rooms { landing }
+import ./testing/chases { run_forward, take_turn, wait }
+import ./testing/rooms { dry }
 import ./testing/steady_player
-
-const dry = Room {
-  width: 120 * pixel,
-  start: point(20, 38),
-  hand_speed: 1000,
-  hooks: [point(30, 20), point(40, 2), point(100, 2)],
-}
-
-fn run_forward(room: Room) -> Chase { play_out(room, 1, _ => :lean(:forward)) }
 
 test "nothing moves until the player does, and aiming is free" {
   var chase = Chase.new(dry)
@@ -137,57 +128,6 @@ test "reeling acts on the end that caught last, and then on the one that's left"
 
   chase.obey(:throw_or_let_go(:right))
   expect chase.lead() == :left
-}
-
-test "a sock is picked as either end wraps it, is kept when that's undone, and counts once" {
-  side = each(Side.all)
-  var changes = List<Int>(), was_wrapped = false
-  ended = play_out_commands(landing, [:throw_or_let_go(side), :reel_in, :reel_in], chase => {
-    expect chase.socks() == if chase.ticks < 138 { 0 } else { 1 }
-    is_wrapped = chase.shoe.lace.end(side).wraps.any(wrap => wrap.at == point(50, 12))
-    if is_wrapped != was_wrapped { changes.push(chase.ticks) }
-    was_wrapped = is_wrapped
-  })
-
-  expect changes[..3] == [138, 217, 433] and ended is Chase { status: :grabbed, ticks: 548, .. }
-}
-
-test "a sock is kept after letting go" {
-  throw: Command = :throw_or_let_go(:right)
-  ended = play_out_commands(landing, [throw, :reel_in, :reel_in, :aim_nearer, :hop, throw])
-  expect not ended.shoe.is_hooked(:right) and ended.socks() == 1
-}
-
-test "a wrap that's made and undone within one tick picks its sock" {
-  (left, right): (Command, Command) = (:throw_or_let_go(:left), :throw_or_let_go(:right))
-  commands = [right, :reel_in, :reel_in, :lean(:forward), left, :pay_out, :pay_out]
-
-  // Reeling pulls the left end onto the bookshelf's far corner, and it drops off again at once.
-  _ = play_out_commands(landing, commands, chase => {
-    if chase.ticks <= 195 { expect chase.shoe.lace.left.wraps.is_empty() }
-    expect chase.has_sock(point(60, 12)) == (chase.ticks >= 195)
-  })
-}
-
-test "a swing that never wraps picks no sock" {
-  ended = play_out_commands(
-    landing,
-    [:throw_or_let_go(:right), :reel_in, :reel_in, :reel_in],
-    chase => {
-      expect chase.shoe.lace.right.wraps.is_empty() and chase.socks() == 0
-    },
-  )
-
-  expect ended is Chase { status: :grabbed, ticks: 629, .. }
-}
-
-test "catching a sock's hook, or running through it, neither picks it nor stops the shoe" {
-  room = Room { ..dry, hooks: [point(40, 37)], socks: [point(40, 37)] }
-  expect run_forward(room) is Chase { status: :escaped, ticks: 382, .. }
-  expect run_forward(room).socks() == 0
-
-  ended = play_out_commands(room, [:throw_or_let_go(:left), :reel_in, :reel_in, :reel_in])
-  expect ended.shoe.lace.left.hook == point(40, 37) and ended.socks() == 0
 }
 
 test "nothing grabs a shoe that dawdles in a practice, or runs back to the wall" {

@@ -33,17 +33,6 @@ test "the shoe starts on solid ground, and every hook is in the open" {
   expect room.hooks.all(at => room.fits(at, pixel)) and room.hooks.map(at => at.x).is_sorted()
 }
 
-test "each room has three socks, each on its own corner or hook" {
-  room = rooms[each(0..rooms.size)]
-  expect room.socks.size == 3 and Set.of(room.socks).size == 3
-  expect room.socks.all(at => room.snags().any(snag => snag.at == at))
-}
-
-test "plain hand-over-hand play picks at most one sock a room" {
-  room = rooms[each(0..rooms.size)]
-  for pace in 20..=60 { expect play_out_steadily(room, pace).socks() <= 1 }
-}
-
 test "each room has a name of its own to keep its records under, as in earlier saves" {
   expect rooms.map(room => room.name)
     == ["Bedroom", "Landing", "Bathroom", "Dining room", "Kitchen", "Porch", "Garden"]

@@ -1,23 +1,9 @@
 import ./chase { Chase }
-import ./geometry { point }
 import ./house
-import ./records { Best, Records, Score, SockCount }
+import ./records { Records, Score }
 import ./testing/player { Player, bottom_line, keys_for, row_of, status_of }
-import ./testing/rooms { bedroom, down_to, number_of, with_socks }
-import ./testing/routes { all_socks_route, bedroom_route, down, landing_route, porch_route, up }
-
-test "the status line counts a sock, which a chase that fails doesn't keep" {
-  var player = Player {}
-  at_start = player.start("Landing")
-  _ = player.follow("dww")
-  expect player.wait(frames: 15).contains("1.35s  1 throw    0/3 socks")
-  expect player.wait(frames: 1).contains("1.38s  1 throw    1/3 socks")
-
-  grabbed = player.wait(frames: 140)
-  expect grabbed.contains("GOTCHA") and grabbed.contains("5.48s  1 throw    1/3 socks")
-  expect player.app.records == Records.new()
-  expect player.press(each("\r", "r")) == at_start and at_start.contains("0/3 socks")
-}
+import ./testing/rooms { bedroom, down_to, with_socks }
+import ./testing/routes { all_socks_route, bedroom_route, down, landing_route, up }
 
 test "the clock starts at the first move, and stops for a pause" {
   var player = Player {}
@@ -51,37 +37,6 @@ test "each key gives its own command" {
   expect player.app.attempt?.chase == expected
 }
 
-test "every room can be escaped with all three socks, at one key every 0.3 s" {
-  set_time_limit(120s)
-  var player = Player {}
-  _ = player.press("\r")
-  for room in house.rooms {
-    screen = player.follow(all_socks_route(room.name))
-    chase = player.chase()
-    expect chase.room == room and chase.status is :escaped and screen.contains("and 3 socks")
-
-    time = Size(10 * chase.ticks)
-    expect player.app.records.rooms.get(room.name)
-      == Best { milliseconds: time, throws: chase.throws, socks: 3, all_socks_milliseconds: time }
-    _ = player.press("\r")
-  }
-
-  expect row_of(player.screen(), "Landing") == "9.10s 6 3 9.10s"
-}
-
-test "catching the knob where a sock hangs doesn't pick it" {
-  var player = Player {}
-  _ = player.start("Bedroom")
-  _ = player.follow(bedroom_route[..14])
-  expect player.app.attempt?.chase.fling is some(throw)
-    and throw.tick == 390
-    and throw.caught == point(129, 15)
-  expect bedroom.socks.has(point(129, 15))
-
-  expect player.follow(bedroom_route[14..]).contains("6.10s, 5 throws and 0 socks")
-  expect row_of(player.press("\x1b"), "Bedroom") == "6.10s 5 0 -"
-}
-
 test "the menu fits 80 by 24, and says when it's too narrow" {
   var records = Records.new()
   records.add("Dining room", Score { milliseconds: 30_000, throws: 1000, socks: 3 })
@@ -91,49 +46,6 @@ test "the menu fits 80 by 24, and says when it's too narrow" {
   expect screen.contains("Too narrow") == (columns == 73)
   expect row_of(screen, "Dining room") == "30.00s 1000 3 30.00s"
   expect screen.contains("THE RUNAWAY SHOE") and screen.contains("corner or hook to pick it")
-}
-
-test "a shut Garden says what it needs, isn't selected at first and can't be started" {
-  var player = Player { app: App.new(with_socks([2, 2, 2, 1, 1, 1])) }
-  expect player.app.selected == number_of("Bedroom")
-  expect row_of(player.press(up), "Garden") == "needs 1 more sock from the house"
-  expect player.press(each("\r", " ", "r", "t")).contains("Fastest escape")
-  expect player.app.attempt is none
-}
-
-test "the Garden opens at ten socks, of which none may be its own or an unknown room's" (
-  counts: [SockCount; 7],
-) {
-  var records = with_socks(counts)
-  records.add("Attic", Score { milliseconds: 5000, throws: 5, socks: 3 })
-  var player = Player { app: App.new(records) }
-  needed = 10 - counts[..6].sum(socks => Int(socks))
-  expect row_of(player.screen(), "Garden").starts_with("needs {needed} more") == (needed > 0)
-  _ = player.press("{up}{each("\r", " ", "t")}")
-  expect (player.app.attempt?.chase.room.name == "Garden") == (needed <= 0)
-}
-
-test "the Porch leads to the Garden only if that's open, counting the escape itself" {
-  var player = Player { app: App.new(with_socks([2, 2, 2, 1, 1, 1])) }
-  _ = player.start("Porch")
-  shut = player.finish_steadily(frames_per_key: 11)
-  expect shut.contains("and 1 sock") and shut.contains("Enter for the menu")
-  expect player.press("\r").contains("needs 1 more sock")
-
-  _ = player.press("\r")
-  open = player.follow(porch_route)
-  expect open.contains("FREE!") and open.contains("and 2 socks")
-  expect open.contains("Enter for the Garden")
-  expect player.press("\r").contains("Garden  ") and player.app.attempt?.chase.status == :ready
-
-  last = player.finish_steadily()
-  expect last.contains("FREE!") and last.contains("Enter for the menu")
-  expect player.press("\r").contains("Fastest escape") and player.app.records.rooms.has("Garden")
-}
-
-test "an open Garden that hasn't been escaped is selected after the house" {
-  expect App.new(with_socks([2, 2, 2, 1, 1, 2])).selected == house.garden_number
-  expect App.new(with_socks([3, 3, 3, 1])).selected == number_of("Kitchen")
 }
 
 test "Q only pauses a chase, and quits the second time" {

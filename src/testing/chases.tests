@@ -37,6 +37,8 @@ pub fn play_out_commands(room: Room, commands: [Command], look: fn(Chase) = igno
   play_out(room, pace, chase => commands.get(chase.ticks / pace), look)
 }
 
+pub fn run_forward(room: Room) -> Chase { play_out(room, 1, _ => :lean(:forward)) }
+
 pub fn play_out_steadily(room: Room, pace: Int) -> Chase {
   play_out(room, pace, chase => steady_player.next_command(chase))
 }

@@ -1,60 +1,16 @@
-// These tests play the real main on a simulated machine.
+// Saving and loading. Most of these tests play the real main on a simulated machine.
 import tasks
-import extra/tui
 import server/scenarios {
-  HostProcess, becomes_true, check_all_or_nothing, check_concurrent, read_file, remove_file,
-  set_disk_fault, start_command, write_file,
+  HostProcess, check_all_or_nothing, check_concurrent, read_file, remove_file, set_disk_fault,
+  start_command, write_file,
 }
-import ./main
 import ./records { Best, Score }
+import ./testing/machine {
+  escape, escape_bedroom, lists, on_machine, quit, records_path, saved, screen_of, shows,
+  start_game,
+}
 import ./testing/rooms { down_to }
-import ./testing/routes { bedroom_route, keys_of, landing_route }
-
-const file = "state/runaway-shoe/records.json"
-
-fn on_machine(scene: fn()) {
-  scenarios.run(main.main, autostart: false, settings: ["XDG_STATE_HOME=state"], scene)
-}
-
-fn screen_of(game: HostProcess) -> Text {
-  var pane = tui.Pane.new(80, 24, 0)
-  _ = pane.push(game.terminal_output().bytes)
-  pane.frame(0).text()
-}
-
-fn shows(game: HostProcess, text: Str) -> Bool {
-  becomes_true(1s, () => screen_of(game).contains(text))
-}
-
-fn start_game() -> HostProcess {
-  game = start_command("", has_terminal: true)
-  expect shows(game, "Fastest escape")
-  game
-}
-
-fn escape_bedroom(games: [HostProcess]) {
-  for game in games { game.type_text("\r") }
-  escape(games, bedroom_route)
-}
-
-fn escape(games: [HostProcess], route: Str) {
-  for key in keys_of(route) {
-    for game in games { game.type_text(key) }
-    _ = tasks.sleep(300ms)
-  }
-
-  _ = tasks.sleep(1s)
-  for game in games { expect shows(game, "ESCAPED!") }
-}
-
-fn quit(game: HostProcess) -> Int? {
-  game.type_text("q")
-  game.wait_for_exit(5s)
-}
-
-fn saved() -> Records {
-  json.decode<Records>(read_file(file) else panic("nothing was saved"))
-}
+import ./testing/routes { bedroom_route, landing_route }
 
 test "a record survives a kill, and is there in the next game" with scenarios {
   on_machine(() => {
@@ -74,7 +30,7 @@ test "games that save at the same time keep each other's better records" with sc
   on_machine(() => {
     games = [start_game(), start_game()]
     write_file(
-      file,
+      records_path,
       `{"rooms":{"Bedroom":{"milliseconds":60000,"throws":2},"Porch":{"milliseconds":9000,"throws":7}}}`,
     )
     escape_bedroom(games)
@@ -108,7 +64,7 @@ test "a record that couldn't be saved yet is saved however the game ends" with s
     set_disk_fault(:full)
     escape_bedroom([game])
     set_disk_fault(:ok)
-    expect read_file(file) is none
+    expect read_file(records_path) is none
 
     match ending {
       "q" => game.type_text("q")
@@ -125,13 +81,13 @@ test "a record that couldn't be saved yet is saved however the game ends" with s
 test "a damaged file is reported and left alone" with scenarios {
   on_machine(() => {
     running = start_game()
-    write_file(file, "oops")
+    write_file(records_path, "oops")
     late = start_command("", has_terminal: true)
     expect late.wait_for_exit(1s) == 1 and late.terminal_output().contains("records.json")
 
     escape_bedroom([running])
     expect quit(running) == 1 and running.terminal_output().contains("can't save the records")
-    expect read_file(file) == "oops"
+    expect read_file(records_path) == "oops"
   })
 }
 
@@ -148,7 +104,7 @@ test "the warning takes the help's line and none of the room, until a save works
     game = start_game()
     landing = lines_after(game, down_to("Landing") + "\r")
     _ = lines_after(game, "\x1b")
-    write_file(file, "x")
+    write_file(records_path, "x")
     game.type_text("w")
     escape_bedroom([game])
     expect shows(game, "6.10s, 5 throws")
@@ -160,21 +116,16 @@ test "the warning takes the help's line and none of the room, until a save works
     expect lines_after(game, "p\x1b")[23].contains("Records not saved")
     expect shows(game, "Fastest escape")
 
-    remove_file(file)
+    remove_file(records_path)
     _ = tasks.sleep(6s)
     expect not screen_of(game).contains("not saved") and saved().rooms.get("Bedroom")?.throws == 5
   })
 }
 
-// Whether the menu has this row, however it's spaced.
-fn lists(game: HostProcess, row: Str) -> Bool {
-  screen_of(game).lines().any(line => line.words().list().join(" ") == row)
-}
-
 test "socks are added to a file from before them, and are there in the next game" with scenarios {
   run_as_written()  // The route needs each key to come on time.
   on_machine(() => {
-    write_file(file, `{"rooms":{"Landing":{"milliseconds":9000,"throws":6}}}`)
+    write_file(records_path, `{"rooms":{"Landing":{"milliseconds":9000,"throws":6}}}`)
     first = start_game()
     expect lists(first, "Landing 9.00s 6 0 -")
     expect lists(first, "Garden needs 10 more socks from the house")
@@ -197,7 +148,7 @@ test "a practice's escape writes no file, and the next game has no records" with
     first.type_text("t")
     escape([first], bedroom_route)
     expect shows(first, "only a practice") and quit(first) == 0
-    expect read_file(file) is none
+    expect read_file(records_path) is none
 
     second = start_game()
     expect lists(second, "Bedroom - - - -") and quit(second) == 0
@@ -208,11 +159,11 @@ test "a practice leaves the file as it was, and a real escape after it is saved"
   run_as_written()
   on_machine(() => {
     before = `{"rooms":{"Landing":{"milliseconds":9000,"throws":6}}}`
-    write_file(file, before)
+    write_file(records_path, before)
     game = start_game()
     game.type_text(down_to("Landing") + "t")
     escape([game], landing_route)
-    expect shows(game, "8.41s, 7 throws and 1 sock") and read_file(file) == before
+    expect shows(game, "8.41s, 7 throws and 1 sock") and read_file(records_path) == before
 
     game.type_text("\x1b")
     expect shows(game, "Fastest escape") and lists(game, "Landing 9.00s 6 0 -")
@@ -232,7 +183,7 @@ test "a real escape that couldn't be saved yet is saved during a practice" with 
     game.type_text("\x1b")
     expect shows(game, "Fastest escape")
     game.type_text("t")
-    expect shows(game, "socks  practice") and read_file(file) is none
+    expect shows(game, "socks  practice") and read_file(records_path) is none
 
     set_disk_fault(:ok)
     _ = tasks.sleep(6s)
@@ -248,7 +199,7 @@ test "the escape that opens the Garden leaves it open in the next game" with sce
       records.add(room, Score { milliseconds: 20_000, throws: 12, socks: 3 })
     }
 
-    write_file(file, json.encode(records))
+    write_file(records_path, json.encode(records))
     first = start_game()
     first.type_text(down_to("Landing") + "\r")
     escape([first], landing_route)
@@ -271,7 +222,7 @@ test "one game's socks and another's speed aren't taken for one escape" with sce
   }
 
   on_machine(() => {
-    write_file(file, contents else panic("it was saved twice"))
+    write_file(records_path, contents else panic("it was saved twice"))
     third = start_game()
     expect lists(third, "Kitchen 10.00s 12 3 20.00s") and quit(third) == 0
   })
@@ -297,14 +248,14 @@ const porch_record = `{"rooms":{"Porch":{"milliseconds":9000,"throws":7}}}`
 test "a kill, a power cut or a failing disk during a save loses no record" with scenarios {
   has_file = each(true, false)
   scenarios.run(save_one_score, autostart: false, () => {
-    if has_file { write_file(file, porch_record) }
+    if has_file { write_file(records_path, porch_record) }
     check_all_or_nothing("Porch")
   })
 }
 
 test "a save that's overtaken by another at any step loses no record" with scenarios {
   scenarios.run(save_one_score, autostart: false, () => {
-    write_file(file, porch_record)
+    write_file(records_path, porch_record)
 
     // A save only waits a second for its turn, and the game then tries it again.
     check_concurrent("Porch", "Kitchen", busy: ["busy"])

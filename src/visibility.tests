@@ -13,6 +13,7 @@ import ./records { Records, Score }
 import ./room { Look, Room }
 import ./scene { draw_scene, lace_color, scene_rows }
 import ./testing/chases { after_steady_turns, wait }
+import ./testing/machine { records_path }
 
 data Cell { letter: Char, ink: Color, background: Color }
 
@@ -43,7 +44,7 @@ fn opened_in_16_colors(number: Int) -> List<List<Cell>> {
     records.add(room.name, Score { milliseconds: 20_000, throws: 12, socks: 3 })
   }
 
-  write_file("state/runaway-shoe/records.json", json.encode(records))
+  write_file(records_path, json.encode(records))
   game = start_command("", has_terminal: true)
   game.resize(360, 24)
   _ = tasks.sleep(1s)

@@ -1,9 +1,7 @@
 import ./geometry { point, rect }
-import ./house
 import ./room { Puddle }
 import ./testing/chases { run_forward, take_turn, wait }
 import ./testing/rooms { dry }
-import ./testing/steady_player
 
 test "nothing moves until the player does, and aiming is free" {
   var chase = Chase.new(dry)
@@ -130,29 +128,5 @@ test "reeling acts on the end that caught last, and then on the one that's left"
   expect chase.lead() == :left
 }
 
-test "nothing grabs a shoe that dawdles in a practice, or runs back to the wall" {
-  var chase = Chase.new(dry, :practice)
-  lean = each<Lean>(:upright, :backward)
-  for _ in 0..100 { take_turn(edit chase, :lean(lean), 40) }
-
-  expect chase is Chase { status: :running, ticks: 4000, hand: none, .. }
-}
-
-type Pace = Int where 1 <= it <= 60
-
-// The steady player presses a key every `pace` ticks, apart from the slips.
-test "the same keys do the same in a practice, until the hand would grab" (
-  pace: Pace,
-  slips: [Command?],
-) {
-  for room in house.rooms {
-    var real = Chase.new(room), practice = Chase.new(room, :practice)
-    for turn in 0..60 {
-      command = (slips.get(turn) else none) else steady_player.next_command(real)
-      take_turn(edit real, command, pace)
-      take_turn(edit practice, command, pace)
-      if real.status is :grabbed { break }
-      expect practice == Chase { ..real, hand: none }
-    }
-  }
-}
+// This is for practice.tests, which can't build a Chase.
+pub fn without_hand(chase: Chase) -> Chase { Chase { ..chase, hand: none } }

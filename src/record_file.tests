@@ -10,7 +10,7 @@ import ./testing/machine {
   start_game,
 }
 import ./testing/rooms { down_to }
-import ./testing/routes { bedroom_route, landing_route }
+import ./testing/routes { landing_route }
 
 test "a record survives a kill, and is there in the next game" with scenarios {
   on_machine(() => {
@@ -138,56 +138,6 @@ test "socks are added to a file from before them, and are there in the next game
     expect lists(second, "Landing 8.41s 6 1 -")
     expect lists(second, "Garden needs 9 more socks from the house")
     expect quit(second) == 0
-  })
-}
-
-test "a practice's escape writes no file, and the next game has no records" with scenarios {
-  run_as_written()
-  on_machine(() => {
-    first = start_game()
-    first.type_text("t")
-    escape([first], bedroom_route)
-    expect shows(first, "only a practice") and quit(first) == 0
-    expect read_file(records_path) is none
-
-    second = start_game()
-    expect lists(second, "Bedroom - - - -") and quit(second) == 0
-  })
-}
-
-test "a practice leaves the file as it was, and a real escape after it is saved" with scenarios {
-  run_as_written()
-  on_machine(() => {
-    before = `{"rooms":{"Landing":{"milliseconds":9000,"throws":6}}}`
-    write_file(records_path, before)
-    game = start_game()
-    game.type_text(down_to("Landing") + "t")
-    escape([game], landing_route)
-    expect shows(game, "8.41s, 7 throws and 1 sock") and read_file(records_path) == before
-
-    game.type_text("\x1b")
-    expect shows(game, "Fastest escape") and lists(game, "Landing 9.00s 6 0 -")
-    game.type_text("\r")
-    escape([game], landing_route)
-    expect saved().rooms
-      == Map.of_pairs([("Landing", Best { milliseconds: 8410, throws: 6, socks: 1 })])
-    expect quit(game) == 0
-  })
-}
-
-test "a real escape that couldn't be saved yet is saved during a practice" with scenarios {
-  on_machine(() => {
-    game = start_game()
-    set_disk_fault(:full)
-    escape_bedroom([game])
-    game.type_text("\x1b")
-    expect shows(game, "Fastest escape")
-    game.type_text("t")
-    expect shows(game, "socks  practice") and read_file(records_path) is none
-
-    set_disk_fault(:ok)
-    _ = tasks.sleep(6s)
-    expect saved().rooms.get("Bedroom")?.throws == 5 and quit(game) == 0
   })
 }
 

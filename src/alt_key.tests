@@ -1,6 +1,9 @@
 // Keys do nothing with Alt, which a terminal sends as an Esc just before the key.
+import ./testing/fake_terminal
 import ./testing/rooms { down_to }
 import ./testing/slow_terminal { Screen, screens_shown }
+
+with fake_terminal
 
 fn screen_at(screens: [Screen], time: Duration) -> Text {
   screens.last_where(screen => screen.at <= time)?.text else panic("nothing has been drawn")

@@ -1,18 +1,9 @@
 // These tests run the real main on a fake terminal. Time is simulated, so waiting takes no time.
-import sockets { FakeSignals }
-import system { FakeDisk, FakeEnv, FakeLog, FakeStdin, FakeStdout }
-import unix { FakeTerminal }
 import extra/tui
 import ./records { Score }
-import ./testing/rooms { down_to }
+import ./testing/fake_terminal
 
-with Env = FakeEnv { vars: Map.of_pairs([("HOME", "home")]) },
-  Fs, Disk, FileInfo, FileControl = FakeDisk.new(),
-  Log = FakeLog.new(),
-  Signals = FakeSignals.new(),
-  Stdin = FakeStdin { input: [], stays_open: true },
-  Stdout, Console = FakeStdout.new(),
-  Terminal = FakeTerminal.new()
+with fake_terminal
 
 test "q quits, and the terminal is put back" {
   // If the q were lost, the program would rightly keep running.
@@ -40,12 +31,9 @@ test "it says so if there's no terminal" {
   expect main() == 1 and Log.lines.any(line => line.contains("can't use the terminal"))
 }
 
-type Columns = Int where 32 <= it <= 90  // In fewer, there isn't room for a word of each notice.
-type Rows = Int where 1 <= it <= 26
-
 // The lines that a terminal of this size shows after these keys, in a game with no records, or with
-// one for the Porch that couldn't be saved.
-fn lines_shown(columns: Columns, rows: Rows, keys: Str, is_unsaved: Bool) -> List<Text> {
+// one for the Porch that couldn't be saved. It's for notices.tests, which can't see main's State.
+pub fn lines_shown(columns: Size, rows: Size, keys: Str, is_unsaved: Bool) -> List<Text> {
   var records = Records.new()
   if is_unsaved {
     records.add("Porch", Score { milliseconds: 20_000, throws: 12 })
@@ -63,23 +51,4 @@ fn lines_shown(columns: Columns, rows: Rows, keys: Str, is_unsaved: Bool) -> Lis
   var pane = tui.Pane.new(columns, rows, 0)
   _ = pane.push(Stdout.out.cut_bytes("\x1b[?1049l").0)
   pane.frame(0).text().lines().map(line => copy line.trim())
-}
-
-test "a room is shown whole or says why not, and its bottom line gives every notice that's due" (
-  columns: Columns,
-  rows: Rows,
-) {
-  run_as_written()
-  set_time_limit(120s)
-  (is_paused, is_unsaved) = (each(false, true), each(false, true))
-  keys = down_to("Landing") + if is_paused { "\rdp" } else { "\r" }
-  lines = lines_shown(columns, rows, keys, is_unsaved)
-  bottom = (lines.last_where(line => not line.is_empty()) else panic("it's blank")).lower_ascii()
-
-  expect bottom.starts_with("paused") == is_paused
-  expect bottom.contains("not saved") == is_unsaved
-  expect bottom.contains("narrow") == (columns < 74)
-  expect bottom.contains("short") == (rows < 24)
-  if rows < 24 and columns >= 60 { expect bottom.contains("needs 24") }
-  if rows >= 24 { expect lines.any(line => line.contains("≈")) }
 }

@@ -1,13 +1,11 @@
 // Saving and loading. Most of these tests play the real main on a simulated machine.
 import tasks
 import server/scenarios {
-  HostProcess, check_all_or_nothing, check_concurrent, read_file, remove_file, set_disk_fault,
-  start_command, write_file,
+  check_all_or_nothing, check_concurrent, read_file, set_disk_fault, start_command, write_file,
 }
 import ./records { Best, Score }
 import ./testing/machine {
-  escape, escape_bedroom, lists, on_machine, quit, records_path, saved, screen_of, shows,
-  start_game,
+  escape, escape_bedroom, lists, on_machine, quit, records_path, saved, shows, start_game,
 }
 import ./testing/rooms { down_to }
 import ./testing/routes { landing_route }
@@ -88,37 +86,6 @@ test "a damaged file is reported and left alone" with scenarios {
     escape_bedroom([running])
     expect quit(running) == 1 and running.terminal_output().contains("can't save the records")
     expect read_file(records_path) == "oops"
-  })
-}
-
-// The screen's lines, once the game has had time to read these keys.
-fn lines_after(game: HostProcess, keys: Str) -> List<Text> {
-  game.type_text(keys)
-  _ = tasks.sleep(100ms)
-  screen_of(game).lines().map(line => copy line)
-}
-
-test "the warning takes the help's line and none of the room, until a save works" with scenarios {
-  run_as_written()
-  on_machine(() => {
-    game = start_game()
-    landing = lines_after(game, down_to("Landing") + "\r")
-    _ = lines_after(game, "\x1b")
-    write_file(records_path, "x")
-    game.type_text("w")
-    escape_bedroom([game])
-    expect shows(game, "6.10s, 5 throws")
-
-    warned = lines_after(game, "\r")
-    expect warned[..23] == landing[..23] and warned[21].contains("≈")
-    expect warned[23].contains("Records not saved")
-    expect lines_after(game, "dp")[23].contains("Paused. Records not saved")
-    expect lines_after(game, "p\x1b")[23].contains("Records not saved")
-    expect shows(game, "Fastest escape")
-
-    remove_file(records_path)
-    _ = tasks.sleep(6s)
-    expect not screen_of(game).contains("not saved") and saved().rooms.get("Bedroom")?.throws == 5
   })
 }
 

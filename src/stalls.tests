@@ -1,7 +1,10 @@
 // A slow or stalled terminal never costs the player time or a chase.
+import ./testing/fake_terminal
 import ./testing/rooms { down_to }
 import ./testing/routes { keys_of }
 import ./testing/slow_terminal { Lag, Screen, Stall, screens_shown }
+
+with fake_terminal
 
 // The clock starts this long after the program does.
 const first_key = 2s

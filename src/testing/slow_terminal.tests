@@ -1,11 +1,11 @@
 // Runs the real main on a fake terminal, which can be slow to take its output, or stall. Time is
 // simulated, so waiting takes no time.
-import sockets { FakeSignals }
-import system { FakeDisk, FakeEnv, FakeLog, FakeStdin, FakeStdout }
 import tasks
-import unix { FakeTerminal }
 import extra/tui
 import ../main
+import ./fake_terminal
+
+with fake_terminal
 
 // Both times are from the start of the game.
 pub data Stall { at: Duration, length: Duration }
@@ -63,18 +63,10 @@ pub fn screens_shown(
   until: Duration,
   lag: Lag = Lag {},
 ) -> List<Screen> {
-  with Env = FakeEnv { vars: Map.of_pairs([("HOME", "home")]) },
-      Fs, Disk, FileInfo, FileControl = FakeDisk.new(),
-      Log = FakeLog.new(),
-      Signals = FakeSignals.new(),
-      Stdin = FakeStdin { input: [], stays_open: true },
-      Stdout, Console = FakeStdout.new(),
-      Terminal = FakeTerminal.new() {
-    for (at, keys) in typed { Stdin.after(at, keys) }
-    Stdin.after(until, "\x03")
-    with Watcher = Screens.new(), Stdout = SlowTerminal { started: Clock.monotonic(), lag } {
-      expect main.main() == 130
-      Watcher.all()
-    }
+  for (at, keys) in typed { Stdin.after(at, keys) }
+  Stdin.after(until, "\x03")
+  with Watcher = Screens.new(), Stdout = SlowTerminal { started: Clock.monotonic(), lag } {
+    expect main.main() == 130
+    Watcher.all()
   }
 }

@@ -2,6 +2,7 @@
 import extra/tui
 import ./records { Score }
 import ./testing/fake_terminal
+import ./testing/routes { keys_of }
 
 with fake_terminal
 
@@ -11,6 +12,13 @@ test "q quits, and the terminal is put back" {
   Stdin.after(2s, "q")
   expect main() == 0 and Terminal.mode is :normal
   expect Stdout.out.contains("Bedroom")
+}
+
+test "q quits at once from a room whose clock hasn't started" {
+  run_as_written()
+  for number, key in keys_of("\rp\rd\rrq") { Stdin.after(1s + 300ms * number, key) }
+  Stdin.after(2.9s, "\x03")  // This ends the test if the q, at 2.8 s, doesn't.
+  expect main() == 0
 }
 
 test "Ctrl-C isn't a success" {
@@ -29,6 +37,12 @@ test "the terminal is put back after SIGTERM" {
 test "it says so if there's no terminal" {
   Terminal.attached = false
   expect main() == 1 and Log.lines.any(line => line.contains("can't use the terminal"))
+}
+
+test "it doesn't start if there's nowhere to keep records" {
+  Env.vars = Map()
+  expect main() == 1 and Log.lines.any(line => line.contains("there's nowhere to keep records"))
+  expect Stdout.out.is_empty()
 }
 
 // The lines that a terminal of this size shows after these keys, in a game with no records, or with

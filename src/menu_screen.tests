@@ -1,4 +1,5 @@
 // What the menu lists, and how a room is chosen. Its notices are in notices.tests.
+import extra/term_ui as ui
 import ./records { Score }
 import ./testing/player { Player, row_of }
 import ./testing/rooms { number_of }
@@ -19,4 +20,13 @@ test "any room of the house can be chosen from the start" {
   var player = Player {}
   expect player.press("{each(down, "s").repeat(number)}\r").contains("{house.rooms[number].name}  ")
   expect player.app.attempt?.chase.room == house.rooms[number]
+}
+
+test "the menu gives up its title below 21 rows, and keeps all the rest" {
+  rows = each(20, 21)
+  var player = Player { session: ui.Session.new((80, rows)) }
+  screen = player.screen()
+  expect screen.contains("THE RUNAWAY SHOE") == (rows == 21)
+  expect screen.lines()[0].contains("Fastest escape") == (rows == 20)
+  expect screen.contains("corner or hook to pick it") and not screen.contains("Too ")
 }

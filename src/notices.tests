@@ -67,6 +67,24 @@ test "with fewer than 24 rows, the bottom line says so, and the game goes on" {
   expect bottom_line(player.press("p")).starts_with("A D throw/let go")
 }
 
+test "a room is centered in a large terminal, and its notices shorten as that shrinks" {
+  var player = Player { session: ui.Session.new((120, 40)) }
+  screen = player.practice("Bedroom")
+  expect screen.lines()[8].trim().starts_with("Bedroom  ")
+  expect screen.lines()[31].trim().starts_with("A D throw/let go")
+
+  _ = player.follow("dp")
+  for (columns, line) in [
+    (62, "Paused. Too narrow. Too short: needs 24. P carries on, Q quits"),
+    (61, "Paused. Too narrow. Too short: needs 24"),
+    (39, "Paused. Too narrow. Too short: needs 24"),
+    (38, "Paused. Narrow. Short"),
+  ] {
+    player.session.resize((columns, 20))
+    expect bottom_line(player.screen()) == line
+  }
+}
+
 test "a room is shown whole or says why not, and its bottom line gives every notice that's due" (
   columns: Columns,
   rows: Rows,
@@ -143,7 +161,7 @@ test "the warning takes the help's line and none of the room, until a save works
 
     warned = lines_after(game, "\r")
     expect warned[..23] == unwarned[..23] and warned[21].contains("≈")
-    expect warned[23].contains("Records not saved")
+    expect warned[23].trim().starts_with("Records not saved: ") and warned[23].count("saved: ") == 1
     expect lines_after(game, "dp")[23].contains("Paused. Records not saved")
     expect lines_after(game, "p\x1b")[23].contains("Records not saved")
     expect shows(game, "Fastest escape")

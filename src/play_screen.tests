@@ -8,6 +8,16 @@ test "the gauge shows one end growing as the other is reeled in" {
   expect player.press("w", frames: 10).contains("A loose {"━".repeat(33)}●{"━".repeat(23)} reels D")
 }
 
+test "the gauge says which end reels, which only holds and which is loose" {
+  cells = "{"━".repeat(38)}●{"━".repeat(18)}"
+  var player = Player {}
+  _ = player.practice("Bedroom")
+  expect player.follow("dwwa").contains("A reels {cells} holds D")
+
+  let_go = player.follow("a")
+  expect let_go.contains("A loose {cells} reels D") and let_go.contains("2 throws")
+}
+
 test "the gauge shows the wraps of either end" {
   var player = Player {}, has_wrapped = false
   _ = player.start("Landing")

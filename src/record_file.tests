@@ -3,9 +3,11 @@ import tasks
 import server/scenarios {
   check_all_or_nothing, check_concurrent, read_file, set_disk_fault, start_command, write_file,
 }
+import ./main
 import ./records { Best, Score }
 import ./testing/machine {
-  escape, escape_bedroom, lists, on_machine, quit, records_path, saved, shows, start_game,
+  escape, escape_bedroom, lists, on_machine, quit, records_path, saved, screen_of, shows,
+  start_game,
 }
 import ./testing/rooms { down_to }
 import ./testing/routes { landing_route }
@@ -21,6 +23,38 @@ test "a record survives a kill, and is there in the next game" with scenarios {
     second.type_text("w\r")
     expect shows(second, "best 6.")
     expect quit(second) == 0
+  })
+}
+
+test "records go under the first of XDG_STATE_HOME, LOCALAPPDATA and HOME that's set"
+    with scenarios {
+  variables = ["XDG_STATE_HOME=state", "LOCALAPPDATA=local", "HOME=home"]
+  folders = ["state", "local", "home/.local/state"]
+  first = each(0..variables.size)
+  scenarios.run(main.main, autostart: false, settings: variables[first..], () => {
+    game = start_game()
+    escape_bedroom([game])
+    expect quit(game) == 0
+    for number, folder in folders {
+      expect (read_file("{folder}/runaway-shoe/records.json") is not none) == (number == first)
+    }
+  })
+}
+
+test "an unknown room's records aren't listed or counted, but stay in the file" with scenarios {
+  run_as_written()
+  on_machine(() => {
+    write_file(records_path, `{"rooms":{"Attic":{"milliseconds":5000,"throws":5,"socks":2}}}`)
+    game = start_game()
+    expect not screen_of(game).contains("Attic")
+    expect lists(game, "Garden needs 10 more socks from the house")
+
+    escape_bedroom([game])
+    expect quit(game) == 0
+    expect saved().rooms == Map.of_pairs([
+      ("Attic", Best { milliseconds: 5000, throws: 5, socks: 2 }),
+      ("Bedroom", Best { milliseconds: 6100, throws: 5 }),
+    ])
   })
 }
 

@@ -80,6 +80,14 @@ test "catching the knob where a sock hangs doesn't pick it" {
   expect row_of(player.press("\x1b"), "Bedroom") == "6.10s 5 0 -"
 }
 
+test "lace that passes a sock's hook right by the shoe doesn't pick it" {
+  var player = Player {}
+  _ = player.practice("Kitchen")
+  _ = player.follow("dwa>>>ss")
+  soaked = player.wait(frames: 40)
+  expect soaked.contains("SPLOSH") and soaked.contains("3.25s  2 throws   0/3 socks")
+}
+
 test "the status line counts a sock, which a chase that fails doesn't keep" {
   var player = Player {}
   at_start = player.start("Landing")

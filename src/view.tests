@@ -1,6 +1,6 @@
 // What each key does, and when the clock runs.
 import ./chase { Chase }
-import ./testing/player { Player, keys_for }
+import ./testing/player { Player, bottom_line, keys_for }
 import ./testing/rooms { bedroom }
 import ./testing/routes { up }
 
@@ -13,6 +13,19 @@ test "the clock starts at the first move, and stops for a pause" {
   expect paused.contains("0.30s  1 throw") and paused.contains("Paused")
   expect player.press("p", frames: 10).contains("0.60s")
   expect player.press("r", frames: 10).contains("0.00s  0 throws")
+}
+
+test "P does nothing before the clock starts, and nor does Enter before the chase is over" {
+  var player = Player {}
+  at_start = player.start("Bedroom")
+  expect player.follow("p\r") == at_start
+  expect at_start.contains("0.00s") and bottom_line(at_start).starts_with("A D throw/let go")
+  expect player.follow("d\r").contains("0.60s  1 throw") and player.chase().status is :running
+
+  // After R, there's nothing for Q to pause.
+  _ = player.follow("r")
+  _ = player.press("q")
+  expect player.session.has_quit()
 }
 
 test "each key gives its own command" {

@@ -2,9 +2,9 @@
 import extra/tui { Frame, Style }
 import ./app { App, RoomNumber, socks_needed }
 import ./house
-import ./notices { Notice }
+import ./layout { put_centered, stopwatch }
+import ./notices { Notice, draw_notices }
 import ./picture { Picture }
-import ./play_screen { draw_notices, put_centered, stopwatch }
 import ./records { Best, Records }
 import ./sprites
 

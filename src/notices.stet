@@ -1,5 +1,6 @@
 // What the player has to be told, and how several things share one line.
-import extra/tui
+import extra/tui { Frame, Style }
+import ./layout { full_columns, full_rows, put_centered }
 
 // `unsaved` holds the whole warning, with its reason.
 pub type Notice = paused | too_narrow | too_short | unsaved(Text)
@@ -8,16 +9,16 @@ pub type Notice = paused | too_narrow | too_short | unsaved(Text)
 fn in_full(notice: Notice, columns: Size) -> Text {
   match notice {
     :paused => " Paused. P carries on, Q quits "
-    :too_narrow => "Too narrow: widen the terminal to 80 columns"
-    :too_short => "Too short: the terminal needs 24 rows"
+    :too_narrow => "Too narrow: widen the terminal to {full_columns} columns"
+    :too_short => "Too short: the terminal needs {full_rows} rows"
     :unsaved(warning) => tui.truncate(warning, columns)
   }
 }
 
-table in_brief(notice: Notice) -> Str {
+table in_brief(notice: Notice) -> Text {
   :paused     => "Paused"
   :too_narrow => "Too narrow"
-  :too_short  => "Too short: needs 24"
+  :too_short  => "Too short: needs {full_rows}"
   :unsaved(_) => "Records not saved"
 }
 
@@ -29,11 +30,21 @@ table at_briefest(notice: Notice) -> Str {
 }
 
 // A notice that's alone is given in full. Several get as many words as there's room for.
-pub fn notice_line(notices: [Notice], columns: Size) -> Text {
+fn notice_line(notices: [Notice], columns: Size) -> Text {
   if notices is [only] { return in_full(only, columns) }
 
   brief = notices.map(notice => in_brief(notice)).join(". ")
   with_keys = "{brief}. P carries on, Q quits"
   if notices.has(:paused) and with_keys.size <= columns { return with_keys }
   if brief.size <= columns { brief } else { notices.map(notice => at_briefest(notice)).join(". ") }
+}
+
+// Takes the whole row, if there are any notices.
+pub fn draw_notices(edit frame: Frame, row: Int, notices: [Notice]) {
+  if notices.is_empty() { return }
+  frame.put(0, row, " ".repeat(frame.columns), Style {})
+  put_centered(edit frame, row, notice_line(notices, frame.columns), Style {
+    reverse: true,
+    bold: true,
+  })
 }

@@ -6,27 +6,17 @@ import ./chase { Chase }
 import ./geometry { pixel }
 import ./house
 import ./lace { Side, lace_length }
-import ./notices { Notice, notice_line }
+import ./layout { full_rows, put_centered, stopwatch, text_rows }
+import ./notices { Notice, draw_notices }
 import ./picture { color }
 import ./records { socks_per_room }
-import ./scene { draw_scene, lace_color, scene_rows }
+import ./scene { draw_scene, lace_color }
 
 const help = "A D throw/let go  W S reel  ←→ swing  ↑↓ aim  Space hop  R retry  Esc menu"
 const track_width = 16
 
 // The gauge has a cell for each pixel of the lace, one for the shoe, and a label at each end.
 const gauge_width = lace_length / pixel + 17
-
-// The status line, the gauge and the bottom line.
-const text_rows = 3
-
-pub fn stopwatch(milliseconds: Size) -> Text {
-  "{milliseconds / 1000}.{(milliseconds / 10 % 100).zero_pad(2)}s"
-}
-
-pub fn put_centered(edit frame: Frame, row: Int, text: Str, style: Style = Style {}) {
-  frame.put(max((frame.columns - text.char_count()) / 2, 0), row, text, style)
-}
 
 // How far the hand and the shoe have come.
 fn track(chase: Chase) -> Text {
@@ -132,23 +122,13 @@ fn draw_banner(edit frame: Frame, first_row: Int, lines: [Text]) {
   }
 }
 
-// Takes the whole row, if there are any notices.
-pub fn draw_notices(edit frame: Frame, row: Int, notices: [Notice]) {
-  if notices.is_empty() { return }
-  frame.put(0, row, " ".repeat(frame.columns), Style {})
-  put_centered(edit frame, row, notice_line(notices, frame.columns), Style {
-    reverse: true,
-    bold: true,
-  })
-}
-
 // Notices take the place of the help, so that they cover none of the room.
 fn draw_bottom_line(edit frame: Frame, row: Int, attempt: Attempt, warning: Str?) {
   widest = max(status_line(attempt).char_count(), max(gauge_width, help.char_count()))
   var notices = List<Notice>()
   if attempt.is_paused { notices.push(:paused) }
   if frame.columns < widest { notices.push(:too_narrow) }
-  if frame.rows < scene_rows + text_rows { notices.push(:too_short) }
+  if frame.rows < full_rows { notices.push(:too_short) }
   if warning is some(text) { notices.push(:unsaved(text)) }
 
   if notices.is_empty() { put_centered(edit frame, row, help, Style { dim: true }) }

@@ -33,9 +33,9 @@ data Options is cli.Cli {}
 // How long the program has to finish after a signal such as SIGTERM.
 const time_to_stop = 5s
 
-// `saved` is the records as they were at the last load or save, and `warning` says why they
+// `saved` is the records as they were at the last load or save, and `save_error` says why they
 // couldn't be saved since.
-type State { app: App, saved: Records, warning: Text? = none }
+type State { app: App, saved: Records, save_error: Text? = none }
 
 fn save_changes(folder: Path, edit state: State) {
   // It's the game's own records that are saved, and they only count as saved once they have been.
@@ -46,14 +46,14 @@ fn save_changes(folder: Path, edit state: State) {
 
   if state.app.records == state.saved { return }
   record_file.save(folder, state.app.records)
-  (state.saved, state.warning) = (state.app.records, none)
+  (state.saved, state.save_error) = (state.app.records, none)
 }
 
 // The game goes on after a failure, and the save is tried again.
 fn autosave(folder: Path, edit state: State) {
   if state.app.records == state.saved { return }
-  if ui.every("save", if state.warning is none { 10ms } else { 5s }) {
-    save_changes(folder, edit state) catch e { state.warning = "Records not saved: {e}" }
+  if ui.every("save", if state.save_error is none { 10ms } else { 5s }) {
+    save_changes(folder, edit state) catch e { state.save_error = "{e}" }
   }
 }
 
@@ -71,7 +71,7 @@ fn run_on_screen(folder: Path, edit state: State) -> ui.Ending {
           edit draft.app,
           palette,
           is_stalled: not Backlog.is_empty(),
-          warning: draft.warning,
+          save_error: draft.save_error,
         )
         autosave(folder, edit draft)
       })

@@ -53,8 +53,8 @@ pub fn lines_shown(columns: Size, rows: Size, keys: Str, is_unsaved: Bool) -> Li
     records.add("Porch", Score { milliseconds: 20_000, throws: 12 })
   }
 
-  warning: Text? = if is_unsaved { "Records not saved: the disk is full" } else { none }
-  var state = State { app: App.new(records), saved: Records.new(), warning }
+  save_error: Text? = if is_unsaved { "the disk is full" } else { none }
+  var state = State { app: App.new(records), saved: Records.new(), save_error }
 
   (Terminal.columns, Terminal.rows) = (columns, rows)
   Stdin.after(1s, keys)

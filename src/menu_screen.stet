@@ -73,7 +73,7 @@ fn draw_table(edit frame: Frame, top: Int, rows: Int, app: App) {
   }
 }
 
-pub fn draw_menu(edit frame: Frame, app: App, warning: Str?) {
+pub fn draw_menu(edit frame: Frame, app: App, save_error: Str?) {
   // On a short screen, the rooms come before the banner.
   has_banner = frame.rows >= 21
   var top = max((frame.rows - 21) / 2, 0)
@@ -85,7 +85,7 @@ pub fn draw_menu(edit frame: Frame, app: App, warning: Str?) {
   // Notices need a row below the table, even if the table has to give one up.
   var notices = List<Notice>()
   if frame.columns < heading.size { notices.push(:too_narrow) }
-  notice_rows = if notices.is_empty() and warning is none { 0 } else { 1 }
+  notice_rows = if notices.is_empty() and save_error is none { 0 } else { 1 }
   is_too_short = frame.rows < table_rows + notice_rows
   if is_too_short { notices.push(:too_short) }
 
@@ -101,7 +101,7 @@ pub fn draw_menu(edit frame: Frame, app: App, warning: Str?) {
   }
 
   // The warning goes on the bottom line, which it may have to share.
-  if warning is some(text) {
+  if save_error is some(text) {
     if below == frame.rows - 1 {
       notices.push(:unsaved(text))
     } else {

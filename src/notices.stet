@@ -2,7 +2,7 @@
 import extra/tui { Frame, Style }
 import ./layout { full_columns, full_rows, put_centered }
 
-// `unsaved` holds the whole warning, with its reason.
+// `unsaved` holds the reason why the records couldn't be saved.
 pub type Notice = paused | too_narrow | too_short | unsaved(Text)
 
 // The first words are the ones that matter, since a narrow terminal cuts off the rest.
@@ -11,7 +11,7 @@ fn in_full(notice: Notice, columns: Size) -> Text {
     :paused => " Paused. P carries on, Q quits "
     :too_narrow => "Too narrow: widen the terminal to {full_columns} columns"
     :too_short => "Too short: the terminal needs {full_rows} rows"
-    :unsaved(warning) => tui.truncate(warning, columns)
+    :unsaved(reason) => tui.truncate("Records not saved: {reason}", columns)
   }
 }
 

@@ -131,8 +131,8 @@ test "a menu of six rows says that it's too short, and shows the room that's sel
 test "at any height, the menu shows the selected room, and says just how its table is cut off" {
   set_time_limit(120s)
   (columns, rows) = (each(32, 60, 73, 74, 80), each(2..=24))
-  warning = each<Text?>(none, "Records not saved: the disk is full")
-  var player = Player { session: ui.Session.new((columns, rows)), warning }
+  save_error = each<Text?>(none, "the disk is full")
+  var player = Player { session: ui.Session.new((columns, rows)), save_error }
   for room in house.rooms {
     screen = player.screen()
     has_every_row =
@@ -140,7 +140,7 @@ test "at any height, the menu shows the selected room, and says just how its tab
     expect player.highlighted().contains(room.name)
     expect screen.lower_ascii().contains("short") == not has_every_row
     expect screen.lower_ascii().contains("narrow") == (columns < 74)
-    expect screen.lower_ascii().contains("not saved") == (warning is not none)
+    expect screen.lower_ascii().contains("not saved") == (save_error is not none)
     expect has_every_row or rows < 9
     player.session.send_keys(down)
   }

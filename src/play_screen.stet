@@ -123,13 +123,13 @@ fn draw_banner(edit frame: Frame, first_row: Int, lines: [Text]) {
 }
 
 // Notices take the place of the help, so that they cover none of the room.
-fn draw_bottom_line(edit frame: Frame, row: Int, attempt: Attempt, warning: Str?) {
+fn draw_bottom_line(edit frame: Frame, row: Int, attempt: Attempt, save_error: Str?) {
   widest = max(status_line(attempt).char_count(), max(gauge_width, help.char_count()))
   var notices = List<Notice>()
   if attempt.is_paused { notices.push(:paused) }
   if frame.columns < widest { notices.push(:too_narrow) }
   if frame.rows < full_rows { notices.push(:too_short) }
-  if warning is some(text) { notices.push(:unsaved(text)) }
+  if save_error is some(text) { notices.push(:unsaved(text)) }
 
   if notices.is_empty() { put_centered(edit frame, row, help, Style { dim: true }) }
   draw_notices(edit frame, row, notices)
@@ -140,7 +140,7 @@ pub fn draw_play(
   attempt: Attempt,
   next_room: RoomNumber?,
   palette: ColorSupport,
-  warning: Str?,
+  save_error: Str?,
 ) {
   picture = draw_scene(attempt.chase, frame.columns, Size(max(frame.rows - text_rows, 0)), palette)
   top = max((frame.rows - picture.rows - text_rows) / 2, 0)
@@ -150,5 +150,5 @@ pub fn draw_play(
   draw_banner(edit frame, top + 1 + picture.rows / 5, banner(attempt, next_room))
 
   // This goes last, so that nothing hides it on a short screen.
-  draw_bottom_line(edit frame, min(top + picture.rows + 2, frame.rows - 1), attempt, warning)
+  draw_bottom_line(edit frame, min(top + picture.rows + 2, frame.rows - 1), attempt, save_error)
 }

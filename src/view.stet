@@ -68,13 +68,13 @@ fn press(edit app: App, key: Key) {
   }
 }
 
-// `is_stalled` means that the terminal hasn't yet taken the last frame, and `warning` says why the
-// records aren't saved.
+// `is_stalled` means that the terminal hasn't yet taken the last frame, and `save_error` says why
+// the records aren't saved.
 pub fn show(
   edit app: App,
   palette: ColorSupport = :true_color,
   is_stalled: Bool = false,
-  warning: Str? = none,
+  save_error: Str? = none,
 ) {
   claim is_no_worse(old app.records, app.records)
 
@@ -94,7 +94,7 @@ pub fn show(
   }
 
   ui.canvas((edit frame) => match app.attempt {
-    some(attempt) => draw_play(edit frame, attempt, app.next_room(), palette, warning)
-    none => draw_menu(edit frame, app, warning)
+    some(attempt) => draw_play(edit frame, attempt, app.next_room(), palette, save_error)
+    none => draw_menu(edit frame, app, save_error)
   })
 }

@@ -28,12 +28,12 @@ pub table keys_for(command: Command) -> Str {
 pub data Player {
   app: App = App.new(Records.new()),
   session: ui.Session = ui.Session.new((80, 24)),
-  warning: Text? = none,
+  save_error: Text? = none,
 }
 
 fn Player.frame(edit self) -> Frame {
   @session.render((edit provider) => with ui.View = edit provider {
-    view.show(edit @app, warning: @warning)
+    view.show(edit @app, save_error: @save_error)
   })
 }
 

@@ -3,10 +3,12 @@ import extra/tui { Frame, Style }
 import ./app { App, RoomNumber, socks_needed }
 import ./house
 import ./layout { put_centered, stopwatch }
-import ./notices { Notice, draw_notices }
+import ./notices { Notice, draw_notices, due_notices }
 import ./picture { Picture }
 import ./records { Best, Records }
 import ./sprites
+
+const menu_keys = "↑↓ choose   Enter bolt   T practice   Q quit"
 
 const instructions = [
   "A  D   throw the left or right end at the marked hook, or let it go",
@@ -14,6 +16,11 @@ const instructions = [
   "←  →   run, or lean into a swing     ↑  ↓   aim at another hook",
   "       wrap the lace around a sock's corner or hook to pick it",
 ]
+
+const instructions_width = instructions.map(line => line.char_count()).max() else 0
+
+// The menu's keys, a blank row and the instructions.
+const help_rows = 2 + instructions.size
 
 const banner_width = 56
 const banner_rows = 5
@@ -44,6 +51,9 @@ const titles = record_columns("Fastest escape", "Fewest throws", "Most socks", "
 const heading = table_row("Room", titles)
 const table_rows = 1 + house.rooms.size
 
+// There's a blank row above the table, and a row for notices below it.
+const menu_rows = banner_rows + 1 + table_rows + 1 + help_rows
+
 fn room_row(records: Records, number: RoomNumber) -> Text {
   (name, needed) = (house.rooms[number].name, socks_needed(records, number))
   details = if needed > 0 {
@@ -73,41 +83,42 @@ fn draw_table(edit frame: Frame, top: Int, rows: Int, app: App) {
   }
 }
 
+// The instructions are centered as one block, so that their columns line up.
+fn draw_help(edit frame: Frame, top: Int) {
+  put_centered(edit frame, top, menu_keys, Style { bold: true })
+  for offset, line in instructions {
+    put_centered(edit frame, top + 2 + offset, line.pad_end(instructions_width))
+  }
+}
+
+// Only the table has to fit. A notice needs a row too, so it can itself make the screen too short.
+fn menu_notices(columns: Size, rows: Size, save_error: Str?) -> List<Notice> {
+  is_too_narrow = columns < heading.size
+  notice_rows = if is_too_narrow or save_error is not none { 1 } else { 0 }
+  due_notices(is_too_narrow, is_too_short: rows < table_rows + notice_rows, save_error)
+}
+
+// Notices about the table go just below it, and the one about saving goes on the bottom line. On a
+// short screen, they share a row.
+fn draw_menu_notices(edit frame: Frame, below_table: Int, notices: [Notice]) {
+  bottom = frame.rows - 1
+  for row in below_table..=bottom {
+    here = notices.filter(notice => row == if notice is :unsaved(_) { bottom } else { below_table })
+    draw_notices(edit frame, row, here)
+  }
+}
+
+// A short screen loses the banner first, then the help, and then rows of the table.
 pub fn draw_menu(edit frame: Frame, app: App, save_error: Str?) {
-  // On a short screen, the rooms come before the banner.
-  has_banner = frame.rows >= 21
-  var top = max((frame.rows - 21) / 2, 0)
-  if has_banner {
+  var top = max((frame.rows - menu_rows) / 2, 0)
+  if frame.rows >= menu_rows {
     banner().show(edit frame, (frame.columns - banner_width) / 2, top)
     top += banner_rows + 1
   }
 
-  // Notices need a row below the table, even if the table has to give one up.
-  var notices = List<Notice>()
-  if frame.columns < heading.size { notices.push(:too_narrow) }
-  notice_rows = if notices.is_empty() and save_error is none { 0 } else { 1 }
-  is_too_short = frame.rows < table_rows + notice_rows
-  if is_too_short { notices.push(:too_short) }
-
-  rows = if is_too_short { max(frame.rows - 1, 0) } else { table_rows }
-  below = top + rows
+  notices = menu_notices(frame.columns, frame.rows, save_error)
+  rows = if notices.has(:too_short) { max(frame.rows - 1, 0) } else { table_rows }
   draw_table(edit frame, top, rows, app)
-  put_centered(edit frame, below + 1, "↑↓ choose   Enter bolt   T practice   Q quit", Style {
-    bold: true,
-  })
-
-  for offset, line in instructions {
-    put_centered(edit frame, below + 3 + offset, line.pad_end(72))
-  }
-
-  // The warning goes on the bottom line, which it may have to share.
-  if save_error is some(text) {
-    if below == frame.rows - 1 {
-      notices.push(:unsaved(text))
-    } else {
-      draw_notices(edit frame, frame.rows - 1, [:unsaved(text)])
-    }
-  }
-
-  draw_notices(edit frame, below, notices)
+  draw_help(edit frame, top + rows + 1)
+  draw_menu_notices(edit frame, top + rows, notices)
 }

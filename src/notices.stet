@@ -5,6 +5,21 @@ import ./layout { full_columns, full_rows, put_centered }
 // `unsaved` holds the reason why the records couldn't be saved.
 pub type Notice = paused | too_narrow | too_short | unsaved(Text)
 
+// The notices that are due, in the order that they're given on either screen.
+pub fn due_notices(
+  is_too_narrow: Bool,
+  is_too_short: Bool,
+  save_error: Str?,
+  is_paused: Bool = false,
+) -> List<Notice> {
+  var notices = List<Notice>()
+  if is_paused { notices.push(:paused) }
+  if is_too_narrow { notices.push(:too_narrow) }
+  if is_too_short { notices.push(:too_short) }
+  if save_error is some(reason) { notices.push(:unsaved(reason)) }
+  notices
+}
+
 // The first words are the ones that matter, since a narrow terminal cuts off the rest.
 fn in_full(notice: Notice, columns: Size) -> Text {
   match notice {

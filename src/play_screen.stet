@@ -7,7 +7,7 @@ import ./geometry { pixel }
 import ./house
 import ./lace { Side, lace_length }
 import ./layout { full_rows, put_centered, stopwatch, text_rows }
-import ./notices { Notice, draw_notices }
+import ./notices { draw_notices, due_notices }
 import ./picture { color }
 import ./records { socks_per_room }
 import ./scene { draw_scene, lace_color }
@@ -125,12 +125,8 @@ fn draw_banner(edit frame: Frame, first_row: Int, lines: [Text]) {
 // Notices take the place of the help, so that they cover none of the room.
 fn draw_bottom_line(edit frame: Frame, row: Int, attempt: Attempt, save_error: Str?) {
   widest = max(status_line(attempt).char_count(), max(gauge_width, help.char_count()))
-  var notices = List<Notice>()
-  if attempt.is_paused { notices.push(:paused) }
-  if frame.columns < widest { notices.push(:too_narrow) }
-  if frame.rows < full_rows { notices.push(:too_short) }
-  if save_error is some(text) { notices.push(:unsaved(text)) }
-
+  (is_too_narrow, is_too_short) = (frame.columns < widest, frame.rows < full_rows)
+  notices = due_notices(is_too_narrow, is_too_short, save_error, attempt.is_paused)
   if notices.is_empty() { put_centered(edit frame, row, help, Style { dim: true }) }
   draw_notices(edit frame, row, notices)
 }

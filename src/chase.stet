@@ -41,8 +41,9 @@ pub type Status = ready | running | escaped | soaked | grabbed
 // The latest throw, and the tick when it was made.
 pub data Fling { side: Side, toward: Point, caught: Point?, tick: Size }
 
-// Where a sock was picked, and the tick when it was.
-pub data Pickup { at: Point, tick: Size }
+// The stars that fly out from a sock's place, from the tick when it's picked. They're only for
+// show: it's `Chase.has_sock` that says which socks are held.
+pub data StarBurst { at: Point, tick: Size }
 
 pub type Chase {
   pub readonly room: Room,
@@ -52,7 +53,7 @@ pub type Chase {
   pub readonly ticks: Size = 0,
   pub readonly throws: Size = 0,
   pub readonly fling: Fling? = none,
-  pub readonly pickups: List<Pickup> = [],
+  pub readonly star_bursts: List<StarBurst> = [],
   aim: Size = 0,
   lean: Lean = :upright,
   lean_until: Size = 0,
@@ -238,12 +239,10 @@ fn Chase.move_hand(edit self) {
   hand.y += (@shoe.at.y - hand.y) / 16
 }
 
-// This is only for the flourish. It's the lace that knows which socks have been picked.
-fn note_pickups(edit pickups: List<Pickup>, socks: [Point], wrapped: [Point], tick: Size) {
-  for at in socks {
-    if wrapped.has(at) and not pickups.any(pickup => pickup.at == at) {
-      pickups.push(Pickup { at, tick })
-    }
+// `known_places` is how many places the lace had wrapped before this tick.
+fn Chase.add_star_bursts(edit self, known_places: Size) {
+  for at in @shoe.lace.wrapped_places[known_places..] {
+    if @room.socks.has(at) { @star_bursts.push(StarBurst { at, tick: @ticks }) }
   }
 }
 
@@ -278,9 +277,10 @@ pub fn Chase.tick(edit self) {
 
   if @status is not :running { return }
 
+  known_places = @shoe.lace.wrapped_places.size
   @move_shoe()
   @move_hand()
   @ticks += 1
-  note_pickups(edit @pickups, @room.socks, @shoe.lace.wrapped_places, @ticks)
+  @add_star_bursts(known_places)
   @status = @judge()
 }

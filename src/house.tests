@@ -117,7 +117,8 @@ fn expect_socks_follow(before: Chase, after: Chase) {
   for at in after.room.socks {
     is_wrapped = Side.all.any(side => after.shoe.lace.end(side).wraps.any(wrap => wrap.at == at))
     if is_wrapped or before.has_sock(at) { expect after.has_sock(at) }
-    expect after.pickups.count(pickup => pickup.at == at) == if after.has_sock(at) { 1 } else { 0 }
+    expect after.star_bursts.count(burst => burst.at == at)
+      == if after.has_sock(at) { 1 } else { 0 }
   }
 }
 

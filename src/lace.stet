@@ -22,7 +22,7 @@ pub data End { free: Length, hook: Point? = none, wraps: List<Wrap> = [] }
 type Event = made(Wrap) | undone(Wrap)
 
 // An end's history has every wrap that it has made or undone, in order. `wrapped_places` has each
-// place where either end has ever made one, however briefly.
+// place where either end has ever made one, however briefly, with the newest place last.
 pub type Lace {
   pub readonly left: End,
   pub readonly right: End,

@@ -13,7 +13,7 @@ pub const scene_rows = floor / pixel / 2 + 1
 
 const dot = pixel / 2
 const fling_ticks = 20
-const flourish_ticks = 45
+const star_ticks = 45
 
 pub table lace_color(side: Side) -> Rgb {
   :left  => 0x6cf0e0
@@ -94,12 +94,12 @@ fn Camera.draw_sock(edit self, room: Room, at: Point) {
 }
 
 // Stars fly out from where a sock was picked.
-fn Camera.draw_flourishes(edit self, chase: Chase) {
-  for pickup in chase.pickups {
-    age = chase.ticks - pickup.tick
-    if age >= flourish_ticks { continue }
+fn Camera.draw_stars(edit self, chase: Chase) {
+  for burst in chase.star_bursts {
+    age = chase.ticks - burst.tick
+    if age >= star_ticks { continue }
     for (x, y) in [(-3, 0), (3, 0), (-2, -2), (2, -2), (-2, 2), (2, 2), (0, 3)] {
-      @write(pickup.at.plus(point(x, y).scaled(age + 20, 25)), "*", 0xff9cf0)
+      @write(burst.at.plus(point(x, y).scaled(age + 20, 25)), "*", 0xff9cf0)
     }
   }
 }
@@ -235,7 +235,7 @@ pub fn draw_scene(
   if not is_bare { camera.draw_scenery(room) }
 
   // The stars go first, so that hooks and signs are written over them.
-  if not chase.is_over() { camera.draw_flourishes(chase) }
+  if not chase.is_over() { camera.draw_stars(chase) }
   camera.draw_room(room, chase.ticks)
   for place in room.socks {
     if not chase.has_sock(place) { camera.draw_sock(room, place) }

@@ -35,7 +35,7 @@ pub fn practice_ticks_alike(take practice: Chase, take real: Chase) -> ProofOnly
   real.tick()
   prove identical(practice.shoe, real.shoe)
   prove practice.aim == real.aim and practice.ticks == real.ticks
-  prove identical(practice.pickups, real.pickups)
+  prove identical(practice.star_bursts, real.star_bursts)
   prove real.status is :grabbed or practice.status == real.status
   proof_only(real.status is :grabbed or is_practice_of(practice, real))
 }

@@ -10,7 +10,7 @@ const socks_to_open_garden = 10
 // `to_beat` is the room's records as they were when the attempt began. A practice has none to beat.
 pub data Attempt { chase: Chase, to_beat: Best?, is_paused: Bool = false }
 
-// The menu is showing whenever there's no attempt.
+// The menu is showing whenever there's no attempt. An attempt is at the room that's selected.
 pub type App {
   pub readonly records: Records,
   pub readonly selected: RoomNumber,
@@ -90,8 +90,8 @@ pub fn socks_needed(records: Records, number: RoomNumber) -> Size {
   claim result == if is_open(records, number) { 0 } else { 10 - house_socks(records) }
 
   if number != house.garden_number { return 0 }
-  indoors = house.rooms[..house.garden_number]
-  socks = indoors.sum(room => Int(records.rooms.get(room.name)?.socks else 0))
+  house_rooms = house.rooms[..house.garden_number]
+  socks = house_rooms.sum(room => Int(records.rooms.get(room.name)?.socks else 0))
   Size(max(socks_to_open_garden - socks, 0))
 }
 

@@ -16,8 +16,12 @@ pub const rooms: List<Room> = [
   garden(),
 ]
 
-pub const porch_number = 5
+const porch_number = 5
 pub const garden_number = 6
+
+// Whether escaping this room sets the shoe free. The Porch is part of the house, but its door is
+// the house's last.
+pub fn leads_outside(number: Int) -> Bool { number == porch_number or number == garden_number }
 
 fn bedroom() -> Room {
   var room = bare_room("Bedroom", width: 184, wall: 0x232744, ledge: 24, hand_speed: 5)

@@ -44,11 +44,11 @@ fn widest_gap(room: Room) -> Int? {
 }
 
 test "the Garden is the longest room, and alone has low hooks and a gap wider than the lace" {
-  (outdoors, indoors) = (rooms[garden_number], rooms[each(0..garden_number)])
-  expect outdoors.width >= indoors.width
-  expect widest_gap(outdoors) is some(leap) and leap > 56 * pixel
-  expect widest_gap(indoors) is some(gap) and gap < 40 * pixel
-  expect outdoors.hooks.any(low => indoors.hooks.all(hook => low.y >= hook.y + 4 * pixel))
+  (the_garden, other) = (rooms[garden_number], rooms[each(0..garden_number)])
+  expect the_garden.width >= other.width
+  expect widest_gap(the_garden) is some(leap) and leap > 56 * pixel
+  expect widest_gap(other) is some(gap) and gap < 40 * pixel
+  expect the_garden.hooks.any(low => other.hooks.all(hook => low.y >= hook.y + 4 * pixel))
 }
 
 // Measures the lace as it lies in the room, without trusting the lengths that it has recorded.

@@ -2,9 +2,9 @@
 import colors { ColorSupport }
 import extra/tui { Frame, Style }
 import ./app { Attempt, RoomNumber }
+import ./banner { banner_lines, draw_banner }
 import ./chase { Chase }
 import ./geometry { pixel }
-import ./house
 import ./lace { Side, lace_length }
 import ./layout { full_rows, put_centered, stopwatch, text_rows }
 import ./notices { draw_notices, due_notices }
@@ -73,55 +73,6 @@ fn draw_gauge(edit frame: Frame, row: Int, chase: Chase) {
   frame.append(" {end_state(chase, :right)} D", right)
 }
 
-fn escape_banner(attempt: Attempt, next_room: RoomNumber?) -> List<Text> {
-  score = attempt.chase.score()
-  throws = score.throws.with_noun("throw", "throws")
-  is_outdoors = house.rooms[house.porch_number..].any(room => room.name == attempt.chase.room.name)
-  headline = if is_outdoors { "FREE! No gym class today." } else { "ESCAPED!" }
-  socks = score.socks.with_noun("sock", "socks")
-
-  var lines: List<Text> = [headline, "{stopwatch(score.milliseconds)}, {throws} and {socks}"]
-  if attempt.chase.mode() is :practice { lines.push("That was only a practice") }
-  if attempt.to_beat is some(best) {
-    now = best.combined(score.as_best())
-    if now.milliseconds != best.milliseconds { lines.push("Your fastest escape yet") }
-    if now.throws != best.throws { lines.push("Your fewest throws yet") }
-    if now.socks != best.socks { lines.push("Your most socks yet") }
-    if now.all_socks_milliseconds != best.all_socks_milliseconds {
-      lines.push("Your fastest yet with all three socks")
-    }
-  }
-
-  onward = match next_room {
-    none => "the menu"
-    some(number) => if number == house.garden_number { "the Garden" } else { "the next room" }
-  }
-
-  lines.push("Enter for {onward}, R to retry")
-  lines
-}
-
-fn banner(attempt: Attempt, next_room: RoomNumber?) -> List<Text> {
-  match attempt.chase.status {
-    :ready | :running => []
-    :soaked => ["SPLOSH! Nobody runs far with a wet sole.", "Enter tries again"]
-    :grabbed => ["GOTCHA! It's off to gym class.", "Enter tries again"]
-    :escaped => escape_banner(attempt, next_room)
-  }
-}
-
-fn draw_banner(edit frame: Frame, first_row: Int, lines: [Text]) {
-  width = (lines.map(line => line.char_count()).max() else return) + 4
-  style = Style { reverse: true }
-  for row in 0..lines.size + 2 {
-    put_centered(edit frame, first_row + row, " ".repeat(width), style)
-  }
-
-  for row, line in lines {
-    put_centered(edit frame, first_row + row + 1, line, Style { ..style, bold: row == 0 })
-  }
-}
-
 // Notices take the place of the help, so that they cover none of the room.
 fn draw_bottom_line(edit frame: Frame, row: Int, attempt: Attempt, save_error: Str?) {
   widest = max(status_line(attempt).char_count(), max(gauge_width, help.char_count()))
@@ -134,6 +85,7 @@ fn draw_bottom_line(edit frame: Frame, row: Int, attempt: Attempt, save_error: S
 pub fn draw_play(
   edit frame: Frame,
   attempt: Attempt,
+  room: RoomNumber,
   next_room: RoomNumber?,
   palette: ColorSupport,
   save_error: Str?,
@@ -143,7 +95,7 @@ pub fn draw_play(
   put_centered(edit frame, top, status_line(attempt), Style { bold: true })
   picture.show(edit frame, (frame.columns - picture.columns) / 2, top + 1)
   draw_gauge(edit frame, top + picture.rows + 1, attempt.chase)
-  draw_banner(edit frame, top + 1 + picture.rows / 5, banner(attempt, next_room))
+  draw_banner(edit frame, top + 1 + picture.rows / 5, banner_lines(attempt, room, next_room))
 
   // This goes last, so that nothing hides it on a short screen.
   draw_bottom_line(edit frame, min(top + picture.rows + 2, frame.rows - 1), attempt, save_error)

@@ -17,6 +17,8 @@ pub data Best {
   all_socks_milliseconds: Size? = none,
 }
 
+pub type RecordKind = fastest | fewest_throws | most_socks | fastest_with_all_socks
+
 pub type Records { pub readonly rooms: Map<Text, Best> = Map() }
   // No record is ever lost, or made worse.
   claim every method { is_no_worse(old self, self) }
@@ -85,6 +87,18 @@ pub fn Best.combined(self, other: Best) -> Best {
       (only, none) | (none, only) => only
     },
   }
+}
+
+// The records that this escape improves on. Matching one doesn't count, and a first time with all
+// three socks does.
+pub fn Best.beaten_by(self, score: Score) -> List<RecordKind> {
+  now = @combined(score.as_best())
+  var beaten = List<RecordKind>()
+  if now.milliseconds != @milliseconds { beaten.push(:fastest) }
+  if now.throws != @throws { beaten.push(:fewest_throws) }
+  if now.socks != @socks { beaten.push(:most_socks) }
+  if now.all_socks_milliseconds != @all_socks_milliseconds { beaten.push(:fastest_with_all_socks) }
+  beaten
 }
 
 fn Records.improve(edit self, room: Str, offered: Best) {

@@ -94,7 +94,8 @@ pub fn show(
   }
 
   ui.canvas((edit frame) => match app.attempt {
-    some(attempt) => draw_play(edit frame, attempt, app.next_room(), palette, save_error)
+    some(attempt) =>
+      draw_play(edit frame, attempt, app.selected, app.next_room(), palette, save_error)
     none => draw_menu(edit frame, app, save_error)
   })
 }

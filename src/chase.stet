@@ -38,8 +38,8 @@ pub type Mode = real | practice
 
 pub type Status = ready | running | escaped | soaked | grabbed
 
-// The latest throw, and the tick when it was made.
-pub data Fling { side: Side, toward: Point, caught: Point?, tick: Size }
+// A throw that has been made, and what came of it. The last is kept so that a miss can be drawn.
+pub data PastThrow { side: Side, toward: Point, caught: Point?, tick: Size }
 
 // The stars that fly out from a sock's place, from the tick when it's picked. They're only for
 // show: it's `Chase.has_sock` that says which socks are held.
@@ -52,7 +52,7 @@ pub type Chase {
   pub readonly status: Status = :ready,
   pub readonly ticks: Size = 0,
   pub readonly throws: Size = 0,
-  pub readonly fling: Fling? = none,
+  pub readonly last_throw: PastThrow? = none,
   pub readonly star_bursts: List<StarBurst> = [],
   aim: Size = 0,
   lean: Lean = :upright,
@@ -161,7 +161,7 @@ fn Chase.aim_at(edit self, hook: Int) {
 
 fn Chase.throw(edit self, side: Side) {
   caught = @shoe.throw(side, @target(), @room)
-  @fling = Fling { side, toward: @target(), caught, tick: @ticks }
+  @last_throw = PastThrow { side, toward: @target(), caught, tick: @ticks }
   @throws += 1
   if caught is some(hook) {
     @newest_catch = side

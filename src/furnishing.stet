@@ -26,7 +26,7 @@ pub fn empty_room(name: Str, width: Int, look: Look, ledge: Int, hand_speed: Int
 }
 
 // An empty room with wallpaper, a skirting board and a door.
-pub fn bare_room(name: Str, width: Int, wall: Rgb, ledge: Int, hand_speed: Int) -> Room {
+pub fn wallpapered_room(name: Str, width: Int, wall: Rgb, ledge: Int, hand_speed: Int) -> Room {
   var room = empty_room(name, width, Look { wall }, ledge, hand_speed)
   for x in 4..width by 12 { backdrop(edit room, x, 0, x + 2, ground, wall + 0x060606) }
   backdrop(edit room, 0, ground - 2, width, ground, wall + 0x141414)

@@ -1,7 +1,7 @@
 // The rooms, in the order that the shoe flees through them. The Garden comes after the house's six.
 import ./furnishing {
-  backdrop, bare_room, bookshelf, chair, cupboard, dining_table, hook, lamp, oak, paint, porcelain,
-  poster, puddle, sign, socks, solid, walnut, window,
+  backdrop, bookshelf, chair, cupboard, dining_table, hook, lamp, oak, paint, porcelain, poster,
+  puddle, sign, socks, solid, wallpapered_room, walnut, window,
 }
 import ./garden { garden }
 import ./room { Room }
@@ -24,7 +24,7 @@ pub const garden_number = 6
 pub fn leads_outside(number: Int) -> Bool { number == porch_number or number == garden_number }
 
 fn bedroom() -> Room {
-  var room = bare_room("Bedroom", width: 184, wall: 0x232744, ledge: 24, hand_speed: 5)
+  var room = wallpapered_room("Bedroom", width: 184, wall: 0x232744, ledge: 24, hand_speed: 5)
   solid(edit room, 0, 24, 28, 40, 0x4f6fc4)
   paint(edit room, 0, 24, 9, 27, porcelain)
   paint(edit room, 0, 34, 28, 40, walnut)
@@ -48,7 +48,7 @@ fn bedroom() -> Room {
 
 // Shelves hang in the way of the swings, for the lace to wrap around.
 fn landing() -> Room {
-  var room = bare_room("Landing", width: 236, wall: 0x1f3630, ledge: 22, hand_speed: 7)
+  var room = wallpapered_room("Landing", width: 236, wall: 0x1f3630, ledge: 22, hand_speed: 7)
   cupboard(edit room, 0, 22, 28, 40, walnut)
   poster(edit room, 2, 2, "HOME SWEAT HOME")
   puddle(edit room, 28, 124)
@@ -69,7 +69,7 @@ fn landing() -> Room {
 
 // The bath has to be cleared, and then the cabinet ducked.
 fn bathroom() -> Room {
-  var room = bare_room("Bathroom", width: 252, wall: 0x1a3644, ledge: 22, hand_speed: 8)
+  var room = wallpapered_room("Bathroom", width: 252, wall: 0x1a3644, ledge: 22, hand_speed: 8)
   cupboard(edit room, 0, 22, 28, 40, 0xa9c4cc)
   poster(edit room, 4, 2, "NOW WASH YOUR FEET")
   puddle(edit room, 28, 240)
@@ -90,7 +90,7 @@ fn bathroom() -> Room {
 
 // There's little to catch but legs, so the swings are low and short.
 fn dining_room() -> Room {
-  var room = bare_room("Dining room", width: 272, wall: 0x3a1f2a, ledge: 26, hand_speed: 9)
+  var room = wallpapered_room("Dining room", width: 272, wall: 0x3a1f2a, ledge: 26, hand_speed: 9)
   cupboard(edit room, 0, 26, 28, 40, walnut)
   poster(edit room, 4, 4, "NO SHOES ON THE TABLE")
   for x in [68, 144, 208] { puddle(edit room, x, x + 52) }
@@ -107,7 +107,7 @@ fn dining_room() -> Room {
 
 // Under the cupboards, over the fridge.
 fn kitchen() -> Room {
-  var room = bare_room("Kitchen", width: 296, wall: 0x35321c, ledge: 22, hand_speed: 10)
+  var room = wallpapered_room("Kitchen", width: 296, wall: 0x35321c, ledge: 22, hand_speed: 10)
   cupboard(edit room, 0, 22, 28, 40, 0x6fa07a)
   window(edit room, 4, 2)
   puddle(edit room, 28, 140)
@@ -132,7 +132,7 @@ fn kitchen() -> Room {
 
 // The hooks are far apart, and the hand is at its quickest.
 fn porch() -> Room {
-  var room = bare_room("Porch", width: 340, wall: 0x262a36, ledge: 20, hand_speed: 12)
+  var room = wallpapered_room("Porch", width: 340, wall: 0x262a36, ledge: 20, hand_speed: 12)
   cupboard(edit room, 0, 20, 28, 40, oak)
   poster(edit room, 4, 2, "MIND THE RAIN")
   puddle(edit room, 28, 328)

@@ -22,11 +22,11 @@ const instructions_width = instructions.map(line => line.char_count()).max() els
 // The menu's keys, a blank row and the instructions.
 const help_rows = 2 + instructions.size
 
-const banner_width = 56
-const banner_rows = 5
+const title_width = 56
+const title_rows = 5
 
-fn banner() -> Picture {
-  var picture = Picture.new(banner_width, banner_rows, 0x232744)
+fn title_picture() -> Picture {
+  var picture = Picture.new(title_width, title_rows, 0x232744)
   for x in 0..3 { sprites.draw(edit picture, sprites.sleeve, x, 0) }
   sprites.draw(edit picture, sprites.open_hand, 3, 0)
   picture.write(23, 2, "THE RUNAWAY SHOE", 0xffffff)
@@ -47,17 +47,21 @@ fn records_text(records: Best?) -> Text {
 
 fn table_row(room: Str, details: Str) -> Text { " {room.pad_end(11)}{details} " }
 
-const titles = record_columns("Fastest escape", "Fewest throws", "Most socks", "Fastest with all 3")
-const heading = table_row("Room", titles)
+const record_headings =
+  record_columns("Fastest escape", "Fewest throws", "Most socks", "Fastest with all 3")
+
+const heading = table_row("Room", record_headings)
 const table_rows = 1 + house.rooms.size
 
 // There's a blank row above the table, and a row for notices below it.
-const menu_rows = banner_rows + 1 + table_rows + 1 + help_rows
+const menu_rows = title_rows + 1 + table_rows + 1 + help_rows
 
 fn room_row(records: Records, number: RoomNumber) -> Text {
   (name, needed) = (house.rooms[number].name, socks_needed(records, number))
   details = if needed > 0 {
-    "  needs {needed.with_noun("more sock", "more socks")} from the house".pad_end(titles.size)
+    "  needs {needed.with_noun("more sock", "more socks")} from the house".pad_end(
+      record_headings.size
+    )
   } else {
     records_text(records.rooms.get(name))
   }
@@ -108,12 +112,12 @@ fn draw_menu_notices(edit frame: Frame, below_table: Int, notices: [Notice]) {
   }
 }
 
-// A short screen loses the banner first, then the help, and then rows of the table.
+// A short screen loses the title first, then the help, and then rows of the table.
 pub fn draw_menu(edit frame: Frame, app: App, save_error: Str?) {
   var top = max((frame.rows - menu_rows) / 2, 0)
   if frame.rows >= menu_rows {
-    banner().show(edit frame, (frame.columns - banner_width) / 2, top)
-    top += banner_rows + 1
+    title_picture().show(edit frame, (frame.columns - title_width) / 2, top)
+    top += title_rows + 1
   }
 
   notices = menu_notices(frame.columns, frame.rows, save_error)

@@ -1,18 +1,18 @@
 // Draws a chase: the room, the lace, the shoe and the hand.
 import colors { ColorSupport }
-import ./chase { Chase, Fling }
+import ./chase { Chase, PastThrow }
 import ./geometry { Point, Rect, pixel, point }
 import ./lace { Side }
 import ./picture { Picture, Rgb }
 import ./room { Room, floor }
 import ./sprites
-import ./throwing { Throw }
+import ./throwing { ThrowPath }
 
 // The room, and one row of floorboards.
 pub const scene_rows = floor / pixel / 2 + 1
 
 const dot = pixel / 2
-const fling_ticks = 20
+const miss_shown_ticks = 20
 const star_ticks = 45
 
 pub table lace_color(side: Side) -> Rgb {
@@ -121,21 +121,26 @@ fn Camera.draw_loose_end(edit self, chase: Chase, side: Side) {
 }
 
 // A miss shoots out and falls short. It stops sooner if it runs out of lace or into furniture.
-fn Camera.draw_miss(edit self, chase: Chase, fling: Fling) {
+fn Camera.draw_miss(edit self, chase: Chase, throw: PastThrow) {
   shoe = chase.shoe
-  flown = shoe.at.distance(fling.toward) * (chase.ticks - fling.tick) / 30
-  throw = Throw { from: shoe.at, toward: fling.toward, reach: min(flown, shoe.reach(fling.side)) }
-  @string(shoe.at, throw.farthest_point(chase.room.furniture), lace_color(fling.side))
+  flown = shoe.at.distance(throw.toward) * (chase.ticks - throw.tick) / 30
+  path = ThrowPath {
+    from: shoe.at,
+    toward: throw.toward,
+    reach: min(flown, shoe.reach(throw.side)),
+  }
+
+  @string(shoe.at, path.farthest_point(chase.room.furniture), lace_color(throw.side))
 }
 
 fn Camera.draw_end(edit self, chase: Chase, side: Side) {
   end = chase.shoe.lace.end(side)
   var from = end.hook else {
-    if chase.fling is some(fling)
-        and fling.side == side
-        and fling.caught is none
-        and chase.ticks - fling.tick < fling_ticks {
-      return @draw_miss(chase, fling)
+    if chase.last_throw is some(throw)
+        and throw.side == side
+        and throw.caught is none
+        and chase.ticks - throw.tick < miss_shown_ticks {
+      return @draw_miss(chase, throw)
     }
 
     return @draw_loose_end(chase, side)
@@ -225,14 +230,14 @@ pub fn draw_scene(
   left = (at.x / pixel - columns * 2 / 5).clamp(0, room.width / pixel - columns)
   top = (at.y / pixel / 2 - rows * 2 / 3).clamp(0, scene_rows - rows)
 
-  // Of 16 colors, the things that matter use all but black. So the wall is black, and it's bare.
-  is_bare = palette is :ansi16
+  // Of 16 colors, the things that matter use all but black. So the wall is plain black.
+  has_backdrop = palette is not :ansi16
   var camera = Camera {
-    picture: Picture.new(columns, rows, if is_bare { 0x000000 } else { room.look.wall }),
+    picture: Picture.new(columns, rows, if has_backdrop { room.look.wall } else { 0x000000 }),
     corner: point(left, 2 * top),
   }
 
-  if not is_bare { camera.draw_scenery(room) }
+  if has_backdrop { camera.draw_scenery(room) }
 
   // The stars go first, so that hooks and signs are written over them.
   if not chase.is_over() { camera.draw_stars(chase) }

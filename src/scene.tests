@@ -178,11 +178,11 @@ test "no end is drawn farther from the shoe than the lace that it could have" (s
 test "a miss is never drawn in furniture, or beyond it" (shot: Shot) {
   for room in house.rooms {
     chase = after_shot(room, shot)
-    fling = chase.fling else continue
-    if fling.caught is not none or chase.ticks - fling.tick >= fling_ticks { continue }
+    throw = chase.last_throw else continue
+    if throw.caught is not none or chase.ticks - throw.tick >= miss_shown_ticks { continue }
 
     // A dot that's on an edge may be rounded to the inside.
-    for at in dots_of(chase, fling.side) {
+    for at in dots_of(chase, throw.side) {
       expect not cuts_any(room.furniture, chase.shoe.at, at, depth: dot)
     }
   }
@@ -201,26 +201,27 @@ fn differences(a: Chase, b: Chase) -> List<(Char, Char)> {
 
 test "each sock is drawn whole, and hides no hook, bracket or sign" {
   room = house.rooms[each(0..house.rooms.size)]
-  var bare = Room { ..room, socks: [] }
+  var sockless = Room { ..room, socks: [] }
   for hook in room.hooks {
     for (x, text) in [(-1, "["), (1, "]")] {
-      bare.look.signs.push(Sign { at: hook.plus(point(x, 0)), text, color: 0 })
+      sockless.look.signs.push(Sign { at: hook.plus(point(x, 0)), text, color: 0 })
     }
   }
 
-  cells = differences(Chase.new(bare), Chase.new(Room { ..bare, socks: room.socks }))
+  cells = differences(Chase.new(sockless), Chase.new(Room { ..sockless, socks: room.socks }))
   expect cells.size == 11 * room.socks.size and cells.all(((was, _)) => was == ' ')
 }
 
 test "a picked sock leaves its place, with stars that soon go" {
-  var chase = Chase.new(landing), bare = Chase.new(Room { ..landing, socks: landing.socks[1..] })
+  var chase = Chase.new(landing)
+  var without_it = Chase.new(Room { ..landing, socks: landing.socks[1..] })
   for command in [Command.throw_or_let_go(:right), :reel_in, :reel_in] {
     take_turn(edit chase, command, 30)
-    take_turn(edit bare, command, 30)
+    take_turn(edit without_it, command, 30)
   }
 
   while chase.ticks < 220 {
-    shown = differences(bare, chase).map(((_, now)) => now)
+    shown = differences(without_it, chase).map(((_, now)) => now)
     if chase.ticks < 138 {
       expect shown.any(cell => cell is '▀' | '█') and not shown.has('*')
     } else {
@@ -228,7 +229,7 @@ test "a picked sock leaves its place, with stars that soon go" {
     }
 
     chase.tick()
-    bare.tick()
+    without_it.tick()
   }
 }
 

@@ -3,7 +3,7 @@
 import ./geometry { Disc, Point, nearest_within, pixel, span }
 import ./lace { End, Lace, Length, Side, continues, has_same_hooks, lace_length, share }
 import ./room { Room }
-import ./throwing { Throw, is_first_hook }
+import ./throwing { ThrowPath, is_first_hook }
 import ./wrapping { Move, follow }
 
 // The shoe collides as a ball.
@@ -115,7 +115,7 @@ pub fn Shoe.reach(self, side: Side) -> Int {
 pub fn Shoe.would_catch(self, side: Side, toward: Point, room: Room) -> Point? {
   claim if not @is_hooked(side) { is_catch(result, self, side, toward, room) }
 
-  Throw { from: @at, toward, reach: @reach(side) }.first_hook(room.hooks, room.furniture)
+  ThrowPath { from: @at, toward, reach: @reach(side) }.first_hook(room.hooks, room.furniture)
 }
 
 // Throws a loose end, and returns the hook that it caught. It's pulled taut at once, and the other

@@ -1,7 +1,7 @@
 import ./geometry { point, rect }
 
 const hook = point(50, 2)
-const bare = Room { width: 200 * pixel, start: point(10, 38), hooks: [hook, point(80, 2)] }
+const unfurnished = Room { width: 200 * pixel, start: point(10, 38), hooks: [hook, point(80, 2)] }
 
 fn Shoe.wait(edit self, ticks: Int, room: Room, lean: Lean = :upright) {
   for _ in 0..ticks { @tick(lean, room) }
@@ -15,31 +15,31 @@ fn hanging(at: Point, room: Room) -> Shoe {
 
 test "it falls to the floor, runs, and stops at the wall" {
   var shoe = Shoe.new(point(10, 5))
-  shoe.wait(150, bare)
-  expect shoe.at == point(10, 38) and shoe.is_standing(bare)
-  shoe.wait(100, bare, :forward)
+  shoe.wait(150, unfurnished)
+  expect shoe.at == point(10, 38) and shoe.is_standing(unfurnished)
+  shoe.wait(100, unfurnished, :forward)
   expect shoe.velocity == Point { x: run_speed, y: 0 }
-  shoe.wait(300, bare, :backward)
+  shoe.wait(300, unfurnished, :backward)
   expect shoe.at == point(2, 38)
 }
 
 test "it can hop from the floor, but not from the air" {
-  var shoe = Shoe.new(bare.start)
-  shoe.hop(bare)
-  shoe.wait(44, bare)
+  var shoe = Shoe.new(unfurnished.start)
+  shoe.hop(unfurnished)
+  shoe.wait(44, unfurnished)
   expect point(10, 31).y < shoe.at.y < point(10, 32).y
-  shoe.hop(bare)
+  shoe.hop(unfurnished)
   expect shoe.velocity.y.abs() < gravity
 }
 
 test "a swing comes up nearly as high on the other side" {
-  var shoe = hanging(point(30, 17), bare)
-  shoe.wait(198, bare)
+  var shoe = hanging(point(30, 17), unfurnished)
+  shoe.wait(198, unfurnished)
   expect shoe.at.distance(point(70, 17)) < pixel
 }
 
 test "furniture in the way tightens the swing, and it unwinds on the way back" {
-  room = Room { ..bare, furniture: [rect(50, 12, 56, 14)] }
+  room = Room { ..unfurnished, furniture: [rect(50, 12, 56, 14)] }
   var shoe = hanging(point(30, 17), room)
   shoe.wait(130, room)
   expect shoe.lace.left.pivot() == point(50, 14) and shoe.lace.left.free == 13 * pixel
@@ -49,7 +49,7 @@ test "furniture in the way tightens the swing, and it unwinds on the way back" {
 
 test "a hook in the way does the same, to either end" {
   side = each(Side.all)
-  room = Room { ..bare, hooks: [hook, point(50, 14)] }
+  room = Room { ..unfurnished, hooks: [hook, point(50, 14)] }
   var shoe = Shoe.new(point(30, 17))
   expect shoe.throw(side, hook, room) == hook
   shoe.wait(130, room)
@@ -59,32 +59,32 @@ test "a hook in the way does the same, to either end" {
 }
 
 test "reeling in lifts the shoe, and stops short of the hook" {
-  var shoe = hanging(point(50, 32), bare)
-  for _ in 0..200 { shoe.reel_in(:left, bare) }
+  var shoe = hanging(point(50, 32), unfurnished)
+  for _ in 0..200 { shoe.reel_in(:left, unfurnished) }
   expect shoe.at.distance(point(50, 6)) < 10
   expect shoe.lace.left.free == 4 * pixel and shoe.lace.right.free == 52 * pixel
 }
 
 test "with both ends hooked, reeling carries the shoe from one hook to the other" {
-  var shoe = hanging(point(50, 20), bare)
-  expect shoe.throw(:right, point(80, 2), bare) == point(80, 2)
+  var shoe = hanging(point(50, 20), unfurnished)
+  expect shoe.throw(:right, point(80, 2), unfurnished) == point(80, 2)
   for _ in 0..80 {
-    shoe.reel_in(:right, bare)
-    shoe.tick(:upright, bare)
+    shoe.reel_in(:right, unfurnished)
+    shoe.tick(:upright, unfurnished)
   }
 
   expect shoe.at.distance(point(80, 2)) < 12 * pixel
 }
 
 test "a throw can only use the lace that the other end isn't hanging by" {
-  var shoe = hanging(point(50, 30), bare)
-  expect shoe.throw(:right, point(80, 2), bare) is none
+  var shoe = hanging(point(50, 30), unfurnished)
+  expect shoe.throw(:right, point(80, 2), unfurnished) is none
   shoe.let_go(:left)
-  expect shoe.throw(:right, point(80, 2), bare) == point(80, 2)
+  expect shoe.throw(:right, point(80, 2), unfurnished) == point(80, 2)
 }
 
 test "reeling in can't pull the shoe through a wall" {
-  room = Room { ..bare, furniture: [rect(40, 10, 49, 12), rect(51, 10, 60, 12)] }
+  room = Room { ..unfurnished, furniture: [rect(40, 10, 49, 12), rect(51, 10, 60, 12)] }
   var shoe = hanging(point(50, 30), room)
   for _ in 0..200 {
     shoe.reel_in(:left, room)

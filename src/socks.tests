@@ -71,7 +71,7 @@ test "catching the knob where a sock hangs doesn't pick it" {
   var player = Player {}
   _ = player.start("Bedroom")
   _ = player.follow(bedroom_route[..14])
-  expect player.app.attempt?.chase.fling is some(throw)
+  expect player.app.attempt?.chase.last_throw is some(throw)
     and throw.tick == 390
     and throw.caught == point(129, 15)
   expect bedroom.socks.has(point(129, 15))

@@ -4,8 +4,9 @@ import ./geometry { Point, Rect, pixel, span, touches }
 // How close the tip has to pass to a hook.
 const catch_radius = 2 * pixel
 
-// A throw flies straight from `from` through `toward`, until it has used `reach` of lace.
-pub data Throw { from: Point, toward: Point, reach: Int }
+// The way that a throw would go, whether or not it's made: straight from `from` through `toward`,
+// until it has used `reach` of lace.
+pub data ThrowPath { from: Point, toward: Point, reach: Int }
 
 // The rule for a throw's path. It's kept apart from the code, so that one slip can't change both.
 pub spec fn is_on_path(
@@ -44,7 +45,7 @@ pub spec fn is_first_hook(
 }
 
 // Whether the hook is along the throw's path: ahead, near the line, in reach and not hidden.
-fn Throw.passes(self, hook: Point, furniture: [Rect]) -> Bool {
+fn ThrowPath.passes(self, hook: Point, furniture: [Rect]) -> Bool {
   claim result == is_on_path(hook, @from, @toward, @reach, furniture)
 
   line = @toward.minus(@from)
@@ -55,7 +56,7 @@ fn Throw.passes(self, hook: Point, furniture: [Rect]) -> Bool {
     and not furniture.any(piece => piece.blocks(@from, hook))
 }
 
-pub fn Throw.first_hook(self, hooks: [Point], furniture: [Rect]) -> Point? {
+pub fn ThrowPath.first_hook(self, hooks: [Point], furniture: [Rect]) -> Point? {
   claim is_first_hook(result, @from, @toward, @reach, hooks, furniture)
 
   // A throw never catches something that's out of reach, or behind the thrower.
@@ -79,7 +80,7 @@ pub fn Throw.first_hook(self, hooks: [Point], furniture: [Rect]) -> Point? {
 }
 
 // Where the tip stops if it catches nothing, to within a pixel.
-pub fn Throw.farthest_point(self, furniture: [Rect]) -> Point {
+pub fn ThrowPath.farthest_point(self, furniture: [Rect]) -> Point {
   line = @toward.minus(@from)
   if line.length() == 0 { return @from }
 

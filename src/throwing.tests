@@ -1,6 +1,6 @@
 import ./geometry { point, rect }
 
-const rightward = Throw { from: point(0, 10), toward: point(30, 10), reach: 40 * pixel }
+const rightward = ThrowPath { from: point(0, 10), toward: point(30, 10), reach: 40 * pixel }
 
 test "a nearer hook takes a throw that was aimed at a farther one" {
   expect rightward.first_hook([point(30, 10), point(12, 11), point(20, 10)], []) == point(12, 11)
@@ -26,8 +26,8 @@ test "furniture stops a throw" {
 test "a throw that catches nothing gets as far as its reach, or up to the furniture" {
   expect rightward.farthest_point([rect(4, 0, 6, 9)]) == point(40, 10)
   expect rightward.farthest_point([rect(24, 0, 26, 20), rect(14, 0, 16, 20)]) == point(13, 10)
-  expect Throw { ..rightward, reach: 0 }.farthest_point([]) == rightward.from
-  expect Throw { ..rightward, toward: rightward.from }.farthest_point([]) == rightward.from
+  expect ThrowPath { ..rightward, reach: 0 }.farthest_point([]) == rightward.from
+  expect ThrowPath { ..rightward, toward: rightward.from }.farthest_point([]) == rightward.from
 }
 
 test "of two hooks that are equally far, the one that's listed first is caught" {
@@ -36,7 +36,7 @@ test "of two hooks that are equally far, the one that's listed first is caught" 
 
 test "there may be no hooks, or no direction" {
   expect rightward.first_hook([], []) is none
-  expect Throw { ..rightward, toward: rightward.from }.first_hook([point(1, 10)], []) is none
+  expect ThrowPath { ..rightward, toward: rightward.from }.first_hook([point(1, 10)], []) is none
 }
 
 type Coordinate = Int where 0 <= it <= 24
@@ -61,7 +61,7 @@ test "a throw catches what a flying tip would" (places: [(Coordinate, Coordinate
   hooks = places.map(((x, y)) => point(x, y)).filter(hook => hook.distance(from) > 3 * pixel)
   toward = hooks.first() else return
 
-  caught = Throw { from, toward, reach: 40 * pixel }.first_hook(hooks, [])
+  caught = ThrowPath { from, toward, reach: 40 * pixel }.first_hook(hooks, [])
     else panic("it was aimed at a hook")
   expect hooks_passed(from, toward, hooks, 20_010.0).has(caught)
   for hook in hooks_passed(from, toward, hooks, 19_990.0) {

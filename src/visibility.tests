@@ -100,8 +100,8 @@ const floor_row = scene_rows - 1
 // The colors of the wall and the scenery, with nothing in front of them.
 fn backdrop_of(room: Room, palette: ColorSupport) -> List<List<Color>> {
   look = Look { ..room.look, surfaces: [] }
-  bare = Room { ..room, look, socks: [], start: point(0, -100) }
-  rows = whole_room(Chase.new(bare, :practice), palette)
+  emptied = Room { ..room, look, socks: [], start: point(0, -100) }
+  rows = whole_room(Chase.new(emptied, :practice), palette)
   rows[..floor_row].map(row => row.map(cell => cell.background))
 }
 

@@ -3,9 +3,7 @@
 import ./geometry { pixel, point, rect }
 import ./picture { Rgb }
 import ./records { socks_per_room }
-import ./room { Look, Patch, Puddle, Room, Sign, floor }
-
-const ground = floor / pixel
+import ./room { Look, Patch, Puddle, Room, Sign, floor_in_pixels }
 
 pub const oak = 0xb9834a
 pub const walnut = 0x8a5a34
@@ -28,16 +26,19 @@ pub fn empty_room(name: Str, width: Int, look: Look, ledge: Int, hand_speed: Int
 // An empty room with wallpaper, a skirting board and a door.
 pub fn wallpapered_room(name: Str, width: Int, wall: Rgb, ledge: Int, hand_speed: Int) -> Room {
   var room = empty_room(name, width, Look { wall }, ledge, hand_speed)
-  for x in 4..width by 12 { backdrop(edit room, x, 0, x + 2, ground, wall + 0x060606) }
-  backdrop(edit room, 0, ground - 2, width, ground, wall + 0x141414)
+  for x in 4..width by 12 {
+    backdrop(edit room, x, 0, x + 2, floor_in_pixels, wall + 0x060606)
+  }
+
+  backdrop(edit room, 0, floor_in_pixels - 2, width, floor_in_pixels, wall + 0x141414)
   doorway(edit room, walnut)
   room
 }
 
 pub fn doorway(edit room: Room, frame: Rgb) {
   (door, width) = (room.door() / pixel, room.width / pixel)
-  backdrop(edit room, door - 2, 0, width, ground, frame)
-  backdrop(edit room, door, 2, width, ground, 0xfff0b8)
+  backdrop(edit room, door - 2, 0, width, floor_in_pixels, frame)
+  backdrop(edit room, door, 2, width, floor_in_pixels, 0xfff0b8)
   room.look.signs.push(Sign { at: point(door + 2, 18), text: "OUT »»", color: shadowed_wood })
 }
 
@@ -79,7 +80,7 @@ pub fn socks(edit room: Room, places: [(Int, Int); socks_per_room]) {
 
 // The shoe swings in front of a leg, and the lace can catch the knob near its top.
 pub fn leg(edit room: Room, x: Int, top: Int) {
-  backdrop(edit room, x - 1, top, x + 2, ground, shadowed_wood)
+  backdrop(edit room, x - 1, top, x + 2, floor_in_pixels, shadowed_wood)
   catch_point(edit room, x, top + 2, "O")
 }
 

@@ -1,7 +1,7 @@
 // The seventh room, which is outdoors. Measurements are in pixels, as in furnishing.stet.
 import ./furnishing { backdrop, doorway, empty_room, hook, leg, paint, puddle, sign, socks, solid }
 import ./geometry { pixel }
-import ./room { Look, Room }
+import ./room { Look, Room, floor_in_pixels }
 
 const leaf = 0x3f8f45
 const cloud = 0x46688c
@@ -10,7 +10,7 @@ const picket = 0x3a5874
 // Down a washing line, low under a willow and up the bean poles. Then comes a gap that's wider than
 // the whole lace, which takes a leap.
 pub fn garden() -> Room {
-  look = Look { wall: 0x1d3f66, floor: 0x5cb848, floor_shade: 0x35802f }
+  look = Look { wall: 0x1d3f66, board_color: 0x5cb848, board_shade: 0x35802f }
   var room = empty_room("Garden", width: 356, look, ledge: 22, hand_speed: 10)
   sky_and_fence(edit room)
   doorway(edit room, leaf)
@@ -31,7 +31,7 @@ pub fn garden() -> Room {
 
   for (x, top) in [(184, 10), (200, 4), (230, 2)] { leg(edit room, x, top) }
   sign(edit room, 234, 20, "Let go, and leap!")
-  foliage(edit room, 246, 28, 278, 40)
+  foliage(edit room, 246, 28, 278, floor_in_pixels)
 
   tree(edit room, 284, 334)
   for x in [290, 328] { hook(edit room, x, 4) }
@@ -47,21 +47,21 @@ fn sky_and_fence(edit room: Room) {
   }
 
   backdrop(edit room, 0, 32, width, 34, picket)
-  for x in 1..width by 5 { backdrop(edit room, x, 28, x + 2, 40, picket) }
+  for x in 1..width by 5 { backdrop(edit room, x, 28, x + 2, floor_in_pixels, picket) }
 }
 
 // A tree in the background.
 fn tree(edit room: Room, left: Int, right: Int) {
   middle = (left + right) / 2
-  backdrop(edit room, middle - 2, 0, middle + 3, 40, 0x4a3524)
+  backdrop(edit room, middle - 2, 0, middle + 3, floor_in_pixels, 0x4a3524)
   for step in 0..4 {
     backdrop(edit room, left + step * step, 0, right - step * step, 6 + 2 * step, 0x1f4a2c)
   }
 }
 
 fn brick_wall(edit room: Room, left: Int, top: Int, right: Int) {
-  solid(edit room, left, top, right, 40, 0xb0553c)
-  for y in top + 2..40 by 3 {
+  solid(edit room, left, top, right, floor_in_pixels, 0xb0553c)
+  for y in top + 2..floor_in_pixels by 3 {
     paint(edit room, left, y, right, y + 1, 0xc9b49a)
     for x in left + 2 + y % 2 * 3..right by 6 { paint(edit room, x, y - 2, x + 1, y, 0xc9b49a) }
   }

@@ -4,7 +4,7 @@ import ./furnishing {
   puddle, sign, socks, solid, wallpapered_room, walnut, window,
 }
 import ./garden { garden }
-import ./room { Room }
+import ./room { Room, floor_in_pixels }
 
 pub const rooms: List<Room> = [
   bedroom(),
@@ -25,9 +25,9 @@ pub fn leads_outside(number: Int) -> Bool { number == porch_number or number == 
 
 fn bedroom() -> Room {
   var room = wallpapered_room("Bedroom", width: 184, wall: 0x232744, ledge: 24, hand_speed: 5)
-  solid(edit room, 0, 24, 28, 40, 0x4f6fc4)
+  solid(edit room, 0, 24, 28, floor_in_pixels, 0x4f6fc4)
   paint(edit room, 0, 24, 9, 27, porcelain)
-  paint(edit room, 0, 34, 28, 40, walnut)
+  paint(edit room, 0, 34, 28, floor_in_pixels, walnut)
   backdrop(edit room, 0, 14, 3, 24, walnut)
   poster(edit room, 4, 2, "GYM CLASS TODAY")
   window(edit room, 78, 10)
@@ -49,7 +49,7 @@ fn bedroom() -> Room {
 // Shelves hang in the way of the swings, for the lace to wrap around.
 fn landing() -> Room {
   var room = wallpapered_room("Landing", width: 236, wall: 0x1f3630, ledge: 22, hand_speed: 7)
-  cupboard(edit room, 0, 22, 28, 40, walnut)
+  cupboard(edit room, 0, 22, 28, floor_in_pixels, walnut)
   poster(edit room, 2, 2, "HOME SWEAT HOME")
   puddle(edit room, 28, 124)
   hook(edit room, 46, 2)
@@ -57,7 +57,7 @@ fn landing() -> Room {
   sign(edit room, 36, 36, "A wrap tightens the swing")
   for x in [78, 104] { hook(edit room, x, 4) }
   window(edit room, 82, 12)
-  cupboard(edit room, 124, 32, 142, 40, oak)
+  cupboard(edit room, 124, 32, 142, floor_in_pixels, oak)
   puddle(edit room, 142, 224)
   hook(edit room, 134, 4)
   hook(edit room, 160, 2)
@@ -70,15 +70,15 @@ fn landing() -> Room {
 // The bath has to be cleared, and then the cabinet ducked.
 fn bathroom() -> Room {
   var room = wallpapered_room("Bathroom", width: 252, wall: 0x1a3644, ledge: 22, hand_speed: 8)
-  cupboard(edit room, 0, 22, 28, 40, 0xa9c4cc)
+  cupboard(edit room, 0, 22, 28, floor_in_pixels, 0xa9c4cc)
   poster(edit room, 4, 2, "NOW WASH YOUR FEET")
   puddle(edit room, 28, 240)
   for x in [46, 72, 96, 122] { hook(edit room, x, 2) }
   window(edit room, 100, 6)
-  solid(edit room, 88, 26, 132, 40, porcelain)
+  solid(edit room, 88, 26, 132, floor_in_pixels, porcelain)
   paint(edit room, 96, 26, 106, 34, 0xf08aa0)
   paint(edit room, 96, 31, 106, 32, 0xffffff)
-  paint(edit room, 88, 37, 132, 40, 0xa9b8c0)
+  paint(edit room, 88, 37, 132, floor_in_pixels, 0xa9b8c0)
   hook(edit room, 152, 2)
   cupboard(edit room, 156, 0, 174, 10, 0xa9c4cc)
   hook(edit room, 176, 12)
@@ -91,7 +91,7 @@ fn bathroom() -> Room {
 // There's little to catch but legs, so the swings are low and short.
 fn dining_room() -> Room {
   var room = wallpapered_room("Dining room", width: 272, wall: 0x3a1f2a, ledge: 26, hand_speed: 9)
-  cupboard(edit room, 0, 26, 28, 40, walnut)
+  cupboard(edit room, 0, 26, 28, floor_in_pixels, walnut)
   poster(edit room, 4, 4, "NO SHOES ON THE TABLE")
   for x in [68, 144, 208] { puddle(edit room, x, x + 52) }
   chair(edit room, 42)
@@ -108,7 +108,7 @@ fn dining_room() -> Room {
 // Under the cupboards, over the fridge.
 fn kitchen() -> Room {
   var room = wallpapered_room("Kitchen", width: 296, wall: 0x35321c, ledge: 22, hand_speed: 10)
-  cupboard(edit room, 0, 22, 28, 40, 0x6fa07a)
+  cupboard(edit room, 0, 22, 28, floor_in_pixels, 0x6fa07a)
   window(edit room, 4, 2)
   puddle(edit room, 28, 140)
   puddle(edit room, 160, 284)
@@ -116,7 +116,7 @@ fn kitchen() -> Room {
   cupboard(edit room, 52, 0, 100, 8, 0x6fa07a)
   for x in [72, 96] { hook(edit room, x, 10) }
   hook(edit room, 122, 4)
-  solid(edit room, 140, 16, 160, 40, porcelain)
+  solid(edit room, 140, 16, 160, floor_in_pixels, porcelain)
   paint(edit room, 140, 24, 160, 25, 0x8a98a0)
   paint(edit room, 142, 27, 143, 33, 0x8a98a0)
   paint(edit room, 151, 28, 156, 32, 0xffd24a)
@@ -133,14 +133,14 @@ fn kitchen() -> Room {
 // The hooks are far apart, and the hand is at its quickest.
 fn porch() -> Room {
   var room = wallpapered_room("Porch", width: 340, wall: 0x262a36, ledge: 20, hand_speed: 12)
-  cupboard(edit room, 0, 20, 28, 40, oak)
+  cupboard(edit room, 0, 20, 28, floor_in_pixels, oak)
   poster(edit room, 4, 2, "MIND THE RAIN")
   puddle(edit room, 28, 328)
   for x in 56..310 by 50 { window(edit room, x, 14) }
   for x in [48, 84, 120] { hook(edit room, x, 2) }
   bookshelf(edit room, 124, 6, 132)
   lamp(edit room, 156, 8)
-  cupboard(edit room, 176, 28, 190, 40, walnut)
+  cupboard(edit room, 176, 28, 190, floor_in_pixels, walnut)
   hook(edit room, 190, 2)
   chair(edit room, 216)
   hook(edit room, 272, 2)

@@ -3,8 +3,10 @@ import ./geometry { Point, Rect, pixel, span }
 import ./picture { Rgb }
 import ./wrapping { Snag }
 
-// The ceiling is at 0.
-pub const floor = 40 * pixel
+// How far the floor is below the ceiling, which is at 0. Rooms are furnished in pixels, and played
+// in units.
+pub const floor_in_pixels = 40
+pub const floor = floor_in_pixels * pixel
 
 pub const door_width = 10 * pixel
 
@@ -17,8 +19,8 @@ pub data Sign { at: Point, text: Text, color: Rgb }
 // How a room is drawn, which has no effect on play. Later patches cover earlier ones.
 pub data Look {
   wall: Rgb = 0,
-  floor: Rgb = 0xa87c4a,
-  floor_shade: Rgb = 0x6b4a2b,
+  board_color: Rgb = 0xa87c4a,
+  board_shade: Rgb = 0x6b4a2b,
   scenery: List<Patch> = [],
   surfaces: List<Patch> = [],
   signs: List<Sign> = [],

@@ -75,8 +75,8 @@ fn Camera.draw_room(edit self, room: Room, ticks: Int) {
       @picture.set_background(column, y, 0x1f6fe0)
       @write(at, if ripple(x + ticks / 15) > 0 { "≈" } else { "~" }, 0xbfe4ff)
     } else {
-      @picture.set_pixel(column, y, if x % 14 == 0 { look.floor_shade } else { look.floor })
-      @picture.set_pixel(column, y + 1, look.floor_shade)
+      @picture.set_pixel(column, y, if x % 14 == 0 { look.board_shade } else { look.board_color })
+      @picture.set_pixel(column, y + 1, look.board_shade)
     }
   }
 }

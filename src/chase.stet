@@ -19,6 +19,12 @@ const head_start = 22 * pixel
 const hurry_distance = 36 * pixel
 const grab_distance = 3 * pixel
 
+// The hand eases toward the shoe, by closing one part in this many of a gap at each tick. It makes
+// up lost ground over a couple of seconds, so that a lead is still worth having. It follows the
+// shoe's height much sooner, since it grabs at any height and should look as if it could.
+const hurry_easing = 200
+const height_easing = 16
+
 // The aim moves on from a hook once the shoe is this far past it.
 const aim_lag = 6 * pixel
 
@@ -235,8 +241,8 @@ fn Chase.move_shoe(edit self) {
 fn Chase.move_hand(edit self) {
   edit hand = @hand else return
   lag = max(@shoe.at.x - hand.x - hurry_distance, 0)
-  hand.x += @room.hand_speed + lag / 200
-  hand.y += (@shoe.at.y - hand.y) / 16
+  hand.x += @room.hand_speed + lag / hurry_easing
+  hand.y += (@shoe.at.y - hand.y) / height_easing
 }
 
 // `known_places` is how many places the lace had wrapped before this tick.

@@ -12,6 +12,13 @@ const shadowed_wood = 0x5a3d26
 const brass = 0xffd24a
 const chalk = 0xb8bccb
 
+// Adding the same amount to red, green and blue gives another shade of the same color. Each of the
+// three has to stay within 0 to 255, or it would carry into the next.
+const shade_step = 0x010101
+
+fn lighter(color: Rgb, steps: Int) -> Rgb { color + steps * shade_step }
+fn darker(color: Rgb, steps: Int) -> Rgb { color - steps * shade_step }
+
 // `hand_speed` is in pixels a second, and the shoe starts on a surface at the height `ledge`.
 pub fn empty_room(name: Str, width: Int, look: Look, ledge: Int, hand_speed: Int) -> Room {
   Room {
@@ -27,10 +34,10 @@ pub fn empty_room(name: Str, width: Int, look: Look, ledge: Int, hand_speed: Int
 pub fn wallpapered_room(name: Str, width: Int, wall: Rgb, ledge: Int, hand_speed: Int) -> Room {
   var room = empty_room(name, width, Look { wall }, ledge, hand_speed)
   for x in 4..width by 12 {
-    backdrop(edit room, x, 0, x + 2, floor_in_pixels, wall + 0x060606)
+    backdrop(edit room, x, 0, x + 2, floor_in_pixels, lighter(wall, 6))
   }
 
-  backdrop(edit room, 0, floor_in_pixels - 2, width, floor_in_pixels, wall + 0x141414)
+  backdrop(edit room, 0, floor_in_pixels - 2, width, floor_in_pixels, lighter(wall, 20))
   doorway(edit room, walnut)
   room
 }
@@ -104,7 +111,7 @@ pub fn dining_table(edit room: Room, left: Int, right: Int) {
 pub fn cupboard(edit room: Room, left: Int, top: Int, right: Int, bottom: Int, color: Rgb) {
   (middle, handles) = ((left + right) / 2, (top + bottom) / 2)
   solid(edit room, left, top, right, bottom, color)
-  paint(edit room, middle, top + 2, middle + 1, bottom, color - 0x202020)
+  paint(edit room, middle, top + 2, middle + 1, bottom, darker(color, 32))
   for x in [middle - 2, middle + 2] { paint(edit room, x, handles, x + 1, handles + 2, brass) }
 }
 

@@ -12,8 +12,12 @@ import ./throwing { ThrowPath }
 pub const scene_rows = floor / pixel / 2 + 1
 
 const dot = pixel / 2
-const miss_shown_ticks = 20
 const star_ticks = 45
+
+// A miss flies at a speed that would get it to its target in `miss_flight_ticks`. It's shown for
+// less time than that, so that it's seen to fall short, at about two thirds of the way.
+const miss_flight_ticks = 30
+const miss_shown_ticks = 20
 
 pub table lace_color(side: Side) -> Rgb {
   :left  => 0x6cf0e0
@@ -123,7 +127,7 @@ fn Camera.draw_loose_end(edit self, chase: Chase, side: Side) {
 // A miss shoots out and falls short. It stops sooner if it runs out of lace or into furniture.
 fn Camera.draw_miss(edit self, chase: Chase, throw: PastThrow) {
   shoe = chase.shoe
-  flown = shoe.at.distance(throw.toward) * (chase.ticks - throw.tick) / 30
+  flown = shoe.at.distance(throw.toward) * (chase.ticks - throw.tick) / miss_flight_ticks
   path = ThrowPath {
     from: shoe.at,
     toward: throw.toward,

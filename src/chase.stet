@@ -245,10 +245,14 @@ fn Chase.move_hand(edit self) {
   hand.y += (@shoe.at.y - hand.y) / height_easing
 }
 
-// `known_places` is how many places the lace had wrapped before this tick.
-fn Chase.add_star_bursts(edit self, known_places: Size) {
-  for at in @shoe.lace.wrapped_places[known_places..] {
-    if @room.socks.has(at) { @star_bursts.push(StarBurst { at, tick: @ticks }) }
+fn add_star_bursts(
+  edit bursts: List<StarBurst>,
+  socks: [Point],
+  newly_wrapped: [Point],
+  tick: Size,
+) {
+  for at in newly_wrapped {
+    if socks.has(at) { bursts.push(StarBurst { at, tick }) }
   }
 }
 
@@ -287,6 +291,7 @@ pub fn Chase.tick(edit self) {
   @move_shoe()
   @move_hand()
   @ticks += 1
-  @add_star_bursts(known_places)
+  newly_wrapped = @shoe.lace.wrapped_places[known_places..]
+  add_star_bursts(edit @star_bursts, @room.socks, newly_wrapped, @ticks)
   @status = @judge()
 }

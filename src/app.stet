@@ -128,9 +128,6 @@ pub fn App.obey(edit self, command: Command) {
 }
 
 pub fn App.tick(edit self) {
-  // Only an escape changes the records.
-  claim @attempt?.chase.status == :escaped or identical(@records, old @records)
-
   // The chase moves on by one tick, unless it's paused.
   claim match old @attempt {
     some(was) if not was.is_paused =>

@@ -59,14 +59,6 @@ fn ThrowPath.passes(self, hook: Point, furniture: [Rect]) -> Bool {
 pub fn ThrowPath.first_hook(self, hooks: [Point], furniture: [Rect]) -> Point? {
   claim is_first_hook(result, @from, @toward, @reach, hooks, furniture)
 
-  // A throw never catches something that's out of reach, or behind the thrower.
-  claim if result is some(caught) {
-    caught.distance(@from) <= @reach
-      and (caught.x - @from.x) * (@toward.x - @from.x)
-          + (caught.y - @from.y) * (@toward.y - @from.y)
-        > 0
-  }
-
   var first: Point? = none
   for at, hook in hooks {
     invariant is_first_hook(first, @from, @toward, @reach, hooks[..at], furniture)

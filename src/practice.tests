@@ -245,3 +245,16 @@ test "a real escape that couldn't be saved yet is saved during a practice" with 
     expect saved().rooms.get("Bedroom")?.throws == 5 and quit(game) == 0
   })
 }
+
+// The example in README.md.
+
+test "a first swing goes as README.md shows" {
+  var player = Player {}
+  expect status_of(player.press("{down}t"))
+    == "Landing  ·●··············   0.00s  0 throws   0/3 socks  practice"
+
+  _ = player.follow("dww")
+  picked = player.wait(frames: 16)
+  expect status_of(picked) == "Landing  ···●············   1.38s  1 throw    1/3 socks  practice"
+  expect picked.contains("A loose {"━".repeat(38)}●{"━".repeat(9)}{"§".repeat(9)} reels D")
+}
